@@ -1,4 +1,5 @@
 // What one patch of mud holds, and the chemistry that goes on there without any microbes.
+import ./grid { patch_count }
 import ./luck { Luck }
 
 // Every amount is in whole units.
@@ -23,6 +24,9 @@ pub data Mud {
   // A crumb of the old pond bed shelters one spore of each microbe through hard times.
   has_crumb: Bool = false,
 }
+
+// The mud in each patch of a jar.
+pub type Sediment = List<Mud> where it.size == patch_count
 
 // The mud's own minerals keep about this much iron dissolved.
 pub const usual_iron = 120
