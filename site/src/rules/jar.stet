@@ -1,0 +1,110 @@
+// A whole jar. Other files can read it, but can only change it through these methods.
+import ./filling
+import ./grid { Patch, patch_count }
+import ./growth { Life, follows_rules }
+import ./light { Foil, Lamp, Lighting, Tier }
+import ./luck
+import ./mud { Mud, Sediment }
+import ./seepage
+import ./snack { Snack, piece_count, piece_offsets }
+import ./species { Species, species_count }
+import ./terrain { Terrain }
+
+pub const hours_per_day = 24
+
+pub type Jar {
+  pub readonly seed: u32,
+  pub readonly hour: Size,
+  pub readonly terrain: Terrain,
+  pub readonly sediment: Sediment,
+  pub readonly life: Life,
+  pub readonly lighting: Lighting,
+}
+  // Sulfur changes form, but only a snack changes its total.
+  claim every method except [bury] { @sulfur() == (old self).sulfur() }
+
+pub fn Jar.new(seed: u32) -> Jar {
+  ground = terrain.from_seed(seed)
+  sediment = filling.fresh_sediment(luck.mix(seed, -1), ground)
+  life = filling.spores(sediment)
+  Jar { seed, hour: 0, terrain: ground, sediment, life, lighting: Lighting {} }
+}
+
+pub spec fn Jar.sulfur(self) -> Int { @sediment.sum(Mud.sulfur) }
+
+pub fn Jar.day(self) -> Size { @hour / hours_per_day }
+
+pub fn Jar.colony(self, species: Species, patch: Patch) -> u8 { @life[Int(species)][patch] }
+
+// What the keeper can do.
+
+pub fn Jar.set_lamp(edit self, tier: Tier, lamp: Lamp) { @lighting.lamps[tier] = lamp }
+
+pub fn Jar.set_foil(edit self, take foil: Foil) { @lighting.foil = foil }
+
+// Returns false if the patch is water, where there's nothing to bury a snack in.
+pub fn Jar.bury(edit self, snack: Snack, patch: Patch) -> Bool {
+  claim result == not old @terrain[patch].is_water
+  claim @sulfur() == old @sulfur() + (if result { snack.sulfur } else { 0 })
+  claim @life == old @life
+
+  if @terrain[patch].is_water { return false }
+  for (right, down) in piece_offsets {
+    // Pieces that would land outside the glass pile up against it.
+    snack.add_piece(edit @sediment[grid.nearest_patch(patch.column() + right, patch.row() + down)])
+  }
+
+  true
+}
+
+// What happens by itself.
+
+pub fn Jar.pass_hour(edit self) {
+  claim @hour == old @hour + 1
+
+  seed = luck.mix(@seed, @hour)
+  @grow(luck.mix(seed, 1))
+  feed_and_react(edit @sediment, @life, @terrain, luck.mix(seed, 2))
+  seepage.seep(edit @sediment, @terrain, luck.mix(seed, 3))
+  @hour += 1
+}
+
+fn Jar.grow(edit self, seed: u32) {
+  claim every kind: Species {
+    every patch in 0..patch_count {
+      follows_rules(
+        kind,
+        old @life,
+        @sediment[patch],
+        @lighting.at(patch),
+        patch,
+        @colony(kind, patch),
+      )
+    }
+  }
+
+  // The harm: whatever the lamps are, nothing that lives on light grows behind foil.
+  claim every patch in 0..patch_count {
+    every kind in [Species.teal, Species.purple, Species.green] {
+      if @lighting.foil[patch] { @colony(kind, patch) <= old @colony(kind, patch) }
+    }
+  }
+
+  @life = Species.all.map(
+    kind => growth.grown(kind, @life, @sediment, @lighting, luck.mix(seed, Int(kind)))
+  )
+}
+
+fn feed_and_react(edit sediment: Sediment, life: Life, ground: Terrain, seed: u32) {
+  claim sediment.sum(Mud.sulfur) == (old sediment).sum(Mud.sulfur)
+
+  for patch in 0..patch_count {
+    roll = luck.roll(seed, patch)
+    edit here = sediment[patch]
+    here.react(ground[patch].is_water, roll)
+    for kind in Species.all {
+      size = life[Int(kind)][patch]
+      if size > 0 { kind.feed(edit here, size, roll) }
+    }
+  }
+}
