@@ -1,4 +1,5 @@
 // A whole jar. Other files can read it, but can only change it through these methods.
+import ./bubbles { Bubble }
 import ./filling
 import ./grid { Patch, patch_count }
 import ./growth { Life, follows_rules }
@@ -19,6 +20,7 @@ pub type Jar {
   pub readonly sediment: Sediment,
   pub readonly life: Life,
   pub readonly lighting: Lighting,
+  pub readonly bubbles: List<Bubble>,
 }
   // Sulfur changes form, but only a snack changes its total.
   claim every method except [bury] { @sulfur() == (old self).sulfur() }
@@ -27,7 +29,7 @@ pub fn Jar.new(seed: u32) -> Jar {
   ground = terrain.from_seed(seed)
   sediment = filling.fresh_sediment(luck.mix(seed, -1), ground)
   life = filling.spores(sediment)
-  Jar { seed, hour: 0, terrain: ground, sediment, life, lighting: Lighting {} }
+  Jar { seed, hour: 0, terrain: ground, sediment, life, lighting: Lighting {}, bubbles: [] }
 }
 
 pub spec fn Jar.sulfur(self) -> Int { @sediment.sum(Mud.sulfur) }
@@ -62,28 +64,46 @@ pub fn Jar.bury(edit self, snack: Snack, patch: Patch) -> Bool {
 pub fn Jar.pass_hour(edit self) {
   claim @hour == old @hour + 1
 
+  // Life never comes from nothing.
+  claim every kind: Species {
+    if old @is_extinct(kind) { @is_extinct(kind) }
+  }
+
+  // Apart from what bubbles carry about, each colony changes by the rules of growth alone.
+  claim if old @bubbles.is_empty() { has_grown_by_the_rules(old self, @life) }
+
   seed = luck.mix(@seed, @hour)
   @grow(luck.mix(seed, 1))
   feed_and_react(edit @sediment, @life, @terrain, luck.mix(seed, 2))
   seepage.seep(edit @sediment, @terrain, luck.mix(seed, 3))
+  bubbles.rise(edit @bubbles, edit @sediment, edit @life, @terrain, luck.mix(seed, 4))
+  bubbles.form(edit @bubbles, @sediment, @life, luck.mix(seed, 5))
   @hour += 1
 }
 
-fn Jar.grow(edit self, seed: u32) {
-  claim every kind: Species {
+spec fn Jar.is_extinct(self, kind: Species) -> Bool {
+  every patch in 0..patch_count { @colony(kind, patch) == 0 }
+}
+
+spec fn has_grown_by_the_rules(before: Jar, after: Life) -> Bool {
+  every kind: Species {
     every patch in 0..patch_count {
       follows_rules(
         kind,
-        old @life,
-        @sediment[patch],
-        @lighting.at(patch),
+        before.life,
+        before.sediment[patch],
+        before.lighting.at(patch),
         patch,
-        @colony(kind, patch),
+        after[Int(kind)][patch],
       )
     }
   }
+}
 
-  // The harm: whatever the lamps are, nothing that lives on light grows behind foil.
+fn Jar.grow(edit self, seed: u32) {
+  claim has_grown_by_the_rules(old self, @life)
+
+  // Whatever the lamps are, nothing that lives on light grows behind foil.
   claim every patch in 0..patch_count {
     every kind in [Species.teal, Species.purple, Species.green] {
       if @lighting.foil[patch] { @colony(kind, patch) <= old @colony(kind, patch) }

@@ -1,0 +1,86 @@
+// Gas from rotting paper gathers into bubbles, which stir the mud as they rise through it.
+import ./grid { Column, Patch, are_neighbors, columns, patch_at, patch_count, rows }
+import ./growth { Life }
+import ./luck { Luck }
+import ./mud { Mud, Sediment }
+import ./species { Species, species_count }
+import ./terrain { Terrain }
+
+// A bubble's depth is counted in parts of a row, so that it can creep.
+pub const steps_per_row = 4
+
+pub type Depth = Int where 0 <= it < rows * steps_per_row
+
+// Its `seed` decides its size and how it wobbles.
+pub data Bubble { column: Column, depth: Depth, seed: u32 }
+
+pub fn Bubble.patch(self) -> Patch { patch_at(@column, @depth / steps_per_row) }
+
+pub const max_bubbles = 40
+
+// Moves each bubble on by an hour. The ones that reach the surface burst.
+pub fn rise(
+  edit bubbles: List<Bubble>,
+  edit sediment: Sediment,
+  edit life: Life,
+  terrain: Terrain,
+  seed: u32,
+) {
+  claim sediment.sum(Mud.sulfur) == (old sediment).sum(Mud.sulfur)
+  claim every kind in 0..species_count { is_permutation(life[kind], old life[kind]) }
+  claim if old bubbles.is_empty() { life == old life }
+
+  var still_rising = List<Bubble>()
+  for bubble in bubbles {
+    roll = luck.roll(seed, bubble.seed)
+    moved = bubble.moved(terrain[bubble.patch()].is_water, roll) else continue
+    (from, to) = (bubble.patch(), moved.patch())
+
+    // A bubble usually drags its mud along, but it leaves that behind before it enters the water.
+    if from != to and roll % 4 > 0 and not terrain[to].is_water {
+      swap(edit sediment, edit life, from, to)
+    }
+
+    still_rising.push(moved)
+  }
+
+  bubbles = still_rising
+}
+
+// Now and then a bubble slips sideways. Otherwise it rises, and faster in water than in mud.
+fn Bubble.moved(self, is_in_water: Bool, roll: Luck) -> Bubble? {
+  if roll < 300 { return Bubble { ..self, column: max(@column - 1, 0) } }
+  if roll < 600 {
+    return Bubble { ..self, column: min(@column + 1, columns - 1) }
+  }
+
+  depth = try Depth.of(@depth - (if is_in_water { steps_per_row } else { 1 + roll % 3 }))
+  Bubble { ..self, depth }
+}
+
+// Two patches change places, with everything that lives in them.
+fn swap(edit sediment: Sediment, edit life: Life, a: Patch, b: Patch) {
+  proved require are_neighbors(a, b)
+
+  sediment.swap(a, b)
+  for edit culture in life { culture.swap(a, b) }
+}
+
+// Looks at a few patches, and starts a bubble in any where black microbes have enough paper.
+pub fn form(edit bubbles: List<Bubble>, sediment: Sediment, life: Life, seed: u32) {
+  for attempt in 0..64 {
+    bubble_seed = luck.mix(seed, attempt)
+    patch: Patch = Int(bubble_seed % patch_count)
+    sheets = min(sediment[patch].paper / 1000, 100)
+    is_fermenting = life[Int(Species.black)][patch] > 100
+    if is_fermenting
+        and bubbles.size < max_bubbles
+        and luck.roll(bubble_seed, 0) < sheets * sheets / 2 {
+      bubbles.push(Bubble {
+        column: patch.column(),
+        depth: patch.row() * steps_per_row,
+        seed: bubble_seed,
+      })
+    }
+  }
+}
