@@ -1,0 +1,38 @@
+// The jar that's being tended, and the passing of its time.
+import ../rules/jar { Jar }
+
+pub table Speed | label: Str | hours_a_second: F64 {
+  slow          | "Slow"     | 6.0
+  steady        | "Steady"   | 24.0
+  fast          | "Fast"     | 96.0
+}
+
+// A slow device lets the jar fall behind, so that the page stays responsive.
+const max_hours_a_frame = 6.0
+
+pub var current = Jar(u32(Random.below(1_000_000_000)))
+pub var speed = Speed.steady
+pub var is_paused = false
+
+pub fn set_speed(chosen: Speed) {
+  @speed = chosen
+  @is_paused = false
+}
+
+pub fn toggle_pause() { @is_paused = not @is_paused }
+
+task pass_time {
+  run while not @is_paused
+
+  var last_frame = await Window.next_frame(), hours_due = 0.0
+  loop {
+    now = await Window.next_frame()
+    hours_due =
+      min(hours_due + (now - last_frame) * @speed.hours_a_second / 1000.0, max_hours_a_frame)
+    last_frame = now
+    while hours_due >= 1.0 {
+      @current.pass_hour()
+      hours_due -= 1.0
+    }
+  }
+}
