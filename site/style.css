@@ -9,6 +9,7 @@
 
   /* The jar is as large as will fit above the time bar. */
   --jar-width: clamp(220px, (100dvh - 100px) * 0.59, 600px);
+  --side-width: 76px;
 }
 
 body {
@@ -30,6 +31,7 @@ body {
 }
 
 .title { grid-area: title }
+.tools { grid-area: tools }
 .middle { grid-area: middle; align-self: start }
 
 .title h1 {
@@ -44,5 +46,31 @@ body {
 
 .title p {
   margin: 0;
+  color: var(--muted-foreground);
+}
+
+.panels {
+  display: flex;
+  flex-direction: column;
+  gap: 1.1rem;
+}
+
+.panels h2 {
+  margin: 0 0 0.45rem;
+  font: 600 0.75rem var(--font-sans);
+  letter-spacing: 0.09em;
+  text-transform: uppercase;
+  color: var(--muted-foreground);
+}
+
+.panels button[aria-pressed="true"] {
+  border-color: var(--primary);
+  background: color-mix(in srgb, var(--primary) 16%, transparent);
+}
+
+.hint {
+  margin: 0.45rem 0 0;
+  font-size: 0.85rem;
+  line-height: 1.4;
   color: var(--muted-foreground);
 }

@@ -1,4 +1,6 @@
 // A Rainbow of Mud: a jar of pond mud to tend, whose microbes paint it in bands.
+import widgets/tooltips
+import ./views/lamps { LampSwitches }
 import ./views/stage { Stage }
 import ./views/time_bar { TimeBar }
 
@@ -14,5 +16,9 @@ view Page() {
       <Stage/>
       <TimeBar/>
     </div>
+    <div class="tools panels">
+      <LampSwitches/>
+    </div>
+    <tooltips.Tooltips/>
   </main>
 }

@@ -3,6 +3,7 @@ import browser
 import math { tau }
 import ../rules/bubbles { Bubble, steps_per_row }
 import ../rules/jar { Jar }
+import ../rules/light { Lamp, tier_rows }
 import ./glass
 import ./grain { Grain, patch_pixels }
 import ./photo { Photo }
@@ -44,10 +45,28 @@ pub fn Painter.paint(self, photo: Photo, bubbles: [Bubble]) {
   glass.clip_to_face(@pen)
   @pen.translate(glass.face_left, glass.face_top)
   @pen.draw_image(@mud.canvas, 0, 0)
+  for tier, lamp in photo.lamps { draw_lamplight(@pen, tier, lamp) }
   for bubble in bubbles { draw_bubble(@pen, bubble) }
   @pen.restore()
 
   glass.draw_front(@pen)
+}
+
+table glow(lamp: Lamp) -> Str {
+  :daylight => "255 243 214"
+  :amber    => "255 176 46"
+  :red      => "255 60 40"
+  :blue     => "70 140 255"
+  :off      => "0 0 0"
+}
+
+// Only the edge by the lamp takes its color, so that the microbes' own colors can still be seen.
+fn draw_lamplight(pen: CanvasRenderingContext2D, tier: Int, lamp: Lamp) {
+  gradient = pen.create_linear_gradient(0, 0, 70, 0)
+  gradient.add_color_stop(0, "rgb({glow(lamp)} / 0.4)")
+  gradient.add_color_stop(1, "rgb({glow(lamp)} / 0)")
+  pen.fill_style = gradient
+  pen.fill_rect(0, tier * tier_rows * patch_pixels, 70, tier_rows * patch_pixels)
 }
 
 fn draw_bubble(pen: CanvasRenderingContext2D, bubble: Bubble) {

@@ -1,5 +1,7 @@
 // The jar that's being tended, and the passing of its time.
+import ../picture/photo as photos
 import ../rules/jar { Jar }
+import ../rules/light { Lamp, Tier }
 
 pub table Speed | label: Str | hours_a_second: F64 {
   slow          | "Slow"     | 6.0
@@ -13,6 +15,10 @@ const max_hours_a_frame = 6.0
 pub var current = Jar(u32(Random.below(1_000_000_000)))
 pub var speed = Speed.steady
 pub var is_paused = false
+
+pub live photo = photos.of(@current)
+
+pub fn set_lamp(tier: Tier, lamp: Lamp) { @current.set_lamp(tier, lamp) }
 
 pub fn set_speed(chosen: Speed) {
   @speed = chosen

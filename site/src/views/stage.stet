@@ -2,27 +2,31 @@
 import browser
 import ../picture/glass
 import ../picture/painter { Painter }
-import ../picture/photo
 import ../state/shelf
+import ./lamps { LampStand }
 
 pub view Stage() {
   <div class="stage">
-    <canvas
-      key={shelf.current.seed}
-      width={glass.width * 2}
-      height={glass.height * 2}
-      role="img"
-      aria-label="The jar"
-      on.mount={await keep_painted(element)}
-    ></canvas>
+    <LampStand/>
+    <JarCanvas key={shelf.current.seed}/>
   </div>
 }
 
-fn keep_painted(canvas: HTMLCanvasElement) {
-  artist = Painter.for_jar(canvas, shelf.current) else return
-  loop {
-    hour = shelf.current.hour
-    artist.paint(photo.of(shelf.current), shelf.current.bubbles)
-    await until shelf.current.hour != hour
+view JarCanvas() {
+  var artist: Painter? = none
+  var sharpness = if window.device_pixel_ratio > 1.0 { 2 } else { 1 }
+
+  task repaint {
+    restart on @artist is none, shelf.photo
+
+    if @artist is some(artist) { artist.paint(shelf.photo, shelf.current.bubbles) }
   }
+
+  <canvas
+    width={glass.width * @sharpness}
+    height={glass.height * @sharpness}
+    role="img"
+    aria-label="The jar"
+    on.mount={@artist = Painter.for_jar(element, shelf.current)}
+  ></canvas>
 }

@@ -1,0 +1,51 @@
+// What the page tests share.
+import test_tabs { BrowserTab, TestColor, css, open_tab, wait }
+
+// Opens the page with its jar paused on day 0.
+pub fn open_paused() -> BrowserTab {
+  tab = open_tab("/")
+  tab.click("Pause")
+  tab.resize(1366, 820)
+  tab.set_frame_rate(4)
+  tab
+}
+
+// Lets a paused jar run for about this many days.
+pub fn grow_for(tab: BrowserTab, days: Int) {
+  tab.click("Resume")
+  wait(1s * days + 250ms)
+  tab.click("Pause")
+}
+
+// The middle of a patch, in the canvas's 472 by 800 picture.
+fn center(column: Int, row: Int) -> (F64, F64) { (F64(24 + column * 8), F64(70 + row * 8)) }
+
+pub fn point_at_patch(tab: BrowserTab, column: Int, row: Int) {
+  (x, y) = center(column, row)
+  scale = tab.bounding_box(css("canvas")).width / 472.0
+  tab.point_at(css("canvas"), x * scale, y * scale)
+}
+
+pub type Hue = teal | rust | pale | purple | green | black | silver | mud
+
+// The commonest hue round a patch's middle, since any one pixel may be grit or a bubble.
+pub fn hue_at(tab: BrowserTab, column: Int, row: Int) -> Hue {
+  (x, y) = center(column, row)
+  scale = tab.bounding_box(css("canvas")).width / 472.0
+  hues = [-14.0, 0.0, 14.0].map(
+    shift => hue_of(tab.color_at(css("canvas"), (x + shift) * scale, y * scale))
+  )
+  if hues[0] == hues[2] { hues[0] } else { hues[1] }
+}
+
+fn hue_of(color: TestColor) -> Hue {
+  TestColor { r, g, b, .. } = color
+  (brightest, dimmest) = (max(r, max(g, b)), min(r, min(g, b)))
+  if brightest < 60 { return :black }
+  if brightest - dimmest < 22 { return :silver }
+  if dimmest == g { return :purple }
+  if dimmest == r and b * 4 > g * 3 { return :teal }
+  if brightest == g { return :green }
+  if r > 180 and g * 4 > r * 3 { return :pale }
+  if r > b * 3 { :rust } else { :mud }
+}
