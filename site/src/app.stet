@@ -3,6 +3,7 @@ import widgets/tooltips
 import ./views/lamps { LampSwitches }
 import ./views/stage { Stage }
 import ./views/time_bar { TimeBar }
+import ./views/toolbox { FoilTools }
 
 view Page() {
   <main class="bench dark">
@@ -17,6 +18,7 @@ view Page() {
       <TimeBar/>
     </div>
     <div class="tools panels">
+      <FoilTools/>
       <LampSwitches/>
     </div>
     <tooltips.Tooltips/>

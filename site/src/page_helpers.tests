@@ -26,6 +26,13 @@ pub fn point_at_patch(tab: BrowserTab, column: Int, row: Int) {
   tab.point_at(css("canvas"), x * scale, y * scale)
 }
 
+pub fn drag_between(tab: BrowserTab, from: (Int, Int), to: (Int, Int)) {
+  point_at_patch(tab, from.0, from.1)
+  tab.pointer_down()
+  point_at_patch(tab, to.0, to.1)
+  tab.pointer_up()
+}
+
 pub type Hue = teal | rust | pale | purple | green | black | silver | mud
 
 // The commonest hue round a patch's middle, since any one pixel may be grit or a bubble.

@@ -1,5 +1,6 @@
 // Enlarges a photo's patches into pixels that look like mud pressed against glass.
 import ../rules/grid { Patch, columns, nearest_patch, rows }
+import ../rules/light { Foil }
 import ../rules/noise { hills, speckle }
 import ../rules/terrain { Terrain }
 import ./photo { Colors }
@@ -7,38 +8,39 @@ import ./photo { Colors }
 pub const patch_pixels = 8
 pub const width = columns * patch_pixels
 pub const height = rows * patch_pixels
-const pixel_count = width * height
 
 // A shade of this much leaves a color as it is.
 const full_shade = 128
 
-// For each pixel, the patch that it shows and how brightly. They're worked out once for each jar.
-pub type Grain { sources: List<u16>, shades: List<u8> }
+// For each pixel, the patch whose mud it shows and how brightly, and the same for the foil. They're
+// worked out once for each jar.
+pub type Grain {
+  sources: List<u16> = [],
+  shades: List<u8> = [],
+  foil_sources: List<u16> = [],
+  foil_shades: List<u8> = [],
+}
 
 pub fn Grain.new(seed: u32, terrain: Terrain) -> Grain {
-  var grain = Grain {
-    sources: List.filled(pixel_count, u16(0)),
-    shades: List.filled(pixel_count, u8(0)),
-  }
-
+  var grain = Grain {}
   for y in 0..height {
     for x in 0..width {
-      source = wandered(seed, x, y)
+      // A pixel shows a patch near its own, so that foil looks torn and colonies look stippled.
+      u = F64(x) + 9.0 * (hills(seed +% 1, F64(x) / 9.0, F64(y) / 9.0) - 0.5)
+      v = F64(y) + 9.0 * (hills(seed +% 2, F64(x) / 9.0, F64(y) / 9.0) - 0.5)
+      source = patch_under(
+        u + 7.0 * speckle(seed +% 3, x, y) - 3.5,
+        v + 7.0 * speckle(seed +% 4, x, y) - 3.5,
+      )
       shade = if terrain[source].is_water { water_shade(seed, x, y) } else { mud_shade(seed, x, y) }
-      grain.sources[y * width + x] = u16(source)
-      grain.shades[y * width + x] = u8((shade * F64(full_shade)).to_int_clamped(0, 255))
+      grain.sources.push(u16(source))
+      grain.shades.push(u8((shade * F64(full_shade)).to_int_clamped(0, 255)))
+      grain.foil_sources.push(u16(patch_under(u, v)))
+      grain.foil_shades.push(crinkle(seed, x, y))
     }
   }
 
   grain
-}
-
-// A pixel shows a patch near its own, which turns the patches' square edges into a stipple.
-fn wandered(seed: u32, x: Int, y: Int) -> Patch {
-  (u, v) = (F64(x) / 7.0, F64(y) / 7.0)
-  right = 9.0 * (hills(seed +% 1, u, v) - 0.5) + 7.0 * (speckle(seed +% 2, x, y) - 0.5)
-  down = 9.0 * (hills(seed +% 3, u, v) - 0.5) + 7.0 * (speckle(seed +% 4, x, y) - 0.5)
-  patch_under(F64(x) + right, F64(y) + down)
 }
 
 // The patch at a place on the jar's face, or the closest one.
@@ -64,6 +66,14 @@ fn mud_shade(seed: u32, x: Int, y: Int) -> F64 {
   0.74 + 0.24 * layers + 0.16 * clumps + 0.08 * grit
 }
 
+// Three slanted grids of creases cut the foil into facets.
+fn crinkle(seed: u32, x: Int, y: Int) -> u8 {
+  first = speckle(seed +% 10, (3 * x + y) / 97, (3 * y - x + 500) / 131)
+  second = speckle(seed +% 11, (x + y) / 37, (y - x + 500) / 29)
+  third = speckle(seed +% 12, (x + 4 * y) / 173, (5 * x - y + 800) / 113)
+  u8((140.0 + 32.0 * (first + second + third)).to_int_clamped(0, 255))
+}
+
 // Writes red, green, blue and alpha for each pixel.
 pub fn Grain.develop(self, colors: Colors, edit pixels: [u8]) {
   for i, source in @sources {
@@ -72,5 +82,14 @@ pub fn Grain.develop(self, colors: Colors, edit pixels: [u8]) {
     pixels[i * 4 + 1] = u8(min(Int(colors[from + 1]) * shade / full_shade, 255))
     pixels[i * 4 + 2] = u8(min(Int(colors[from + 2]) * shade / full_shade, 255))
     pixels[i * 4 + 3] = 255
+  }
+}
+
+// Writes the pixels of the foil, which are clear where there's none.
+pub fn Grain.develop_foil(self, foil: Foil, edit pixels: [u8]) {
+  for i, source in @foil_sources {
+    shade = @foil_shades[i]
+    (pixels[i * 4], pixels[i * 4 + 1], pixels[i * 4 + 2]) = (shade, shade, shade + 6)
+    pixels[i * 4 + 3] = if foil[source] { 255 } else { 0 }
   }
 }

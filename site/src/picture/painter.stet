@@ -3,7 +3,7 @@ import browser
 import math { tau }
 import ../rules/bubbles { Bubble, steps_per_row }
 import ../rules/jar { Jar }
-import ../rules/light { Lamp, tier_rows }
+import ../rules/light { Foil, Lamp, tier_rows }
 import ./glass
 import ./grain { Grain, patch_pixels }
 import ./photo { Photo }
@@ -25,14 +25,20 @@ fn Sheet.flush(self) {
 }
 
 // A painter only suits the jar that it was made for, since each jar has its own grain.
-pub type Painter { pen: CanvasRenderingContext2D, grain: Grain, mud: Sheet }
+pub type Painter { pen: CanvasRenderingContext2D, grain: Grain, mud: Sheet, foil: Sheet }
 
 pub fn Painter.for_jar(canvas: HTMLCanvasElement, jar: Jar) -> Painter? {
   pen = try canvas.get_context("2d")
-  Painter { pen, grain: Grain(jar.seed, jar.terrain), mud: Sheet() }
+  Painter { pen, grain: Grain(jar.seed, jar.terrain), mud: Sheet(), foil: Sheet() }
 }
 
-pub fn Painter.paint(self, photo: Photo, bubbles: [Bubble]) {
+// Sets the foil that `paint` shows. It seldom changes, so it's kept from one painting to the next.
+pub fn Painter.lay_foil(self, foil: Foil) {
+  @foil.image.data.update((edit pixels) => @grain.develop_foil(foil, edit pixels))
+  @foil.flush()
+}
+
+pub fn Painter.paint(self, photo: Photo, bubbles: [Bubble], foil_opacity: F64) {
   @mud.image.data.update((edit pixels) => @grain.develop(photo.colors, edit pixels))
   @mud.flush()
 
@@ -47,6 +53,8 @@ pub fn Painter.paint(self, photo: Photo, bubbles: [Bubble]) {
   @pen.draw_image(@mud.canvas, 0, 0)
   for tier, lamp in photo.lamps { draw_lamplight(@pen, tier, lamp) }
   for bubble in bubbles { draw_bubble(@pen, bubble) }
+  @pen.global_alpha = foil_opacity
+  @pen.draw_image(@foil.canvas, 0, 0)
   @pen.restore()
 
   glass.draw_front(@pen)

@@ -1,7 +1,7 @@
 // The jar that's being tended, and the passing of its time.
 import ../picture/photo as photos
 import ../rules/jar { Jar }
-import ../rules/light { Lamp, Tier }
+import ../rules/light { Foil, Lamp, Tier }
 
 pub table Speed | label: Str | hours_a_second: F64 {
   slow          | "Slow"     | 6.0
@@ -19,6 +19,8 @@ pub var is_paused = false
 pub live photo = photos.of(@current)
 
 pub fn set_lamp(tier: Tier, lamp: Lamp) { @current.set_lamp(tier, lamp) }
+
+pub fn set_foil(foil: Foil) { @current.set_foil(foil) }
 
 pub fn set_speed(chosen: Speed) {
   @speed = chosen

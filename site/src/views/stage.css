@@ -3,7 +3,28 @@
   justify-content: center;
 }
 
+.jar { position: relative }
+
 canvas {
   display: block;
   width: var(--jar-width);
+  cursor: crosshair;
+  touch-action: none;
 }
+
+svg {
+  position: absolute;
+  inset: 0;
+  width: 100%;
+  pointer-events: none;
+}
+
+.reach {
+  fill: none;
+  stroke: #fff;
+  stroke-width: 0.2;
+  filter: drop-shadow(0 0 0.2px #000);
+  opacity: 0;
+}
+
+.jar:hover .reach { opacity: 1 }

@@ -1,25 +1,42 @@
 // The jar itself.
 import browser
 import ../picture/glass
+import ../picture/grain
 import ../picture/painter { Painter }
+import ../rules/grid { Patch }
+import ../rules/light { Foil }
+import ../state/hands
 import ../state/shelf
 import ./lamps { LampStand }
 
 pub view Stage() {
   <div class="stage">
     <LampStand/>
-    <JarCanvas key={shelf.current.seed}/>
+    <div class="jar">
+      <JarCanvas key={shelf.current.seed}/>
+      <Overlay/>
+    </div>
   </div>
 }
 
 view JarCanvas() {
   var artist: Painter? = none
+  var laid_foil: Foil? = none
   var sharpness = if window.device_pixel_ratio > 1.0 { 2 } else { 1 }
 
-  task repaint {
-    restart on @artist is none, shelf.photo
+  live foil = shelf.current.lighting.foil
+  live foil_opacity = if hands.is_peeking { 0.1 } else { 1.0 }
 
-    if @artist is some(artist) { artist.paint(shelf.photo, shelf.current.bubbles) }
+  task repaint {
+    restart on @artist is none, shelf.photo, @foil, @foil_opacity
+
+    if @artist is not some(artist) { return }
+    if @laid_foil != @foil {
+      artist.lay_foil(@foil)
+      @laid_foil = @foil
+    }
+
+    artist.paint(shelf.photo, shelf.current.bubbles, @foil_opacity)
   }
 
   <canvas
@@ -28,5 +45,33 @@ view JarCanvas() {
     role="img"
     aria-label="The jar"
     on.mount={@artist = Painter.for_jar(element, shelf.current)}
+    on.pointerdown={if event.button == 0 { hands.press(event.id, patch_of(event)) }}
+    on.pointermove={hands.move_to(event.id, patch_of(event))}
+    on.pointerup={hands.release(event.id)}
+    on.pointercancel={hands.release(event.id)}
   ></canvas>
+}
+
+fn patch_of(event: PointerEvent) -> Patch {
+  scale = F64(glass.width) / event.width
+  grain.patch_under(event.x * scale - F64(glass.face_left), event.y * scale - F64(glass.face_top))
+}
+
+// Marks that lie over the jar, and aren't part of its picture.
+view Overlay() {
+  <svg
+    viewBox="{-glass.face_left} {-glass.face_top} {glass.width} {glass.height}"
+    aria-hidden="true"
+  >
+    <g transform="scale({grain.patch_pixels})">
+      if hands.aim is some(aim) {
+        <circle
+          class="reach"
+          cx={F64(aim.column()) + 0.5}
+          cy={F64(aim.row()) + 0.5}
+          r={hands.brush.radius}
+        />
+      }
+    </g>
+  </svg>
 }

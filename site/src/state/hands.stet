@@ -1,0 +1,77 @@
+// The tool that's in hand, and what it's doing to the jar.
+import extra/undo
+import ../rules/brush { Brush }
+import ../rules/grid { Patch, patch_count }
+import ../rules/light { Foil }
+import ./shelf
+
+pub type Tool = wrap | peel
+
+// A stroke belongs to the pointer that began it, and keeps the way it began even if the tool
+// changes.
+data Stroke { pointer: Int, last: Patch, is_covering: Bool, foil_before: Foil }
+
+pub var tool = Tool.wrap
+pub var brush = Brush.medium
+pub var is_peeking = false
+
+// The patch that the pointer is over, or was last over.
+pub var aim: Patch? = none
+
+var stroke: Stroke? = none
+var foil_history = undo.History<Foil>.new(max_steps: 50)
+
+pub live can_undo = @foil_history.can_undo()
+
+pub fn choose(chosen: Tool) { @tool = chosen }
+pub fn choose_brush(chosen: Brush) { @brush = chosen }
+pub fn toggle_peeking() { @is_peeking = not @is_peeking }
+
+pub fn press(pointer: Int, patch: Patch) {
+  if @stroke is some(begun) and begun.pointer != pointer { return }
+  end_stroke()
+  @stroke = Stroke {
+    pointer,
+    last: patch,
+    is_covering: @tool == :wrap,
+    foil_before: shelf.current.lighting.foil,
+  }
+
+  move_to(pointer, patch)
+}
+
+pub fn move_to(pointer: Int, patch: Patch) {
+  if @stroke is some(begun) {
+    if begun.pointer != pointer { return }
+    var foil: Foil = copy shelf.current.lighting.foil
+    @brush.stroke(edit foil, begun.last, patch, begun.is_covering)
+    shelf.set_foil(foil)
+    @stroke = Stroke { ..begun, last: patch }
+  }
+
+  @aim = patch
+}
+
+pub fn release(pointer: Int) {
+  if @stroke?.pointer == pointer { end_stroke() }
+}
+
+fn end_stroke() {
+  ended = @stroke.take() else return
+  if ended.foil_before != shelf.current.lighting.foil { @foil_history.record(ended.foil_before) }
+}
+
+// Changes all the foil at once, as one step that can be undone.
+pub fn replace_foil(foil: Foil) {
+  end_stroke()
+  if foil != shelf.current.lighting.foil { @foil_history.record(shelf.current.lighting.foil) }
+  shelf.set_foil(foil)
+}
+
+pub fn cover_all(is_covered: Bool) { replace_foil(List.filled(patch_count, is_covered)) }
+
+pub fn undo_foil() {
+  end_stroke()
+  var foil: Foil = copy shelf.current.lighting.foil
+  if @foil_history.undo(edit foil) { shelf.set_foil(foil) }
+}

@@ -1,0 +1,63 @@
+import test_tabs { BrowserTab, css }
+import ../page_helpers { drag_between, grow_for, hue_at, open_paused, point_at_patch }
+
+with test_tabs
+
+test "foil hides the mud and turns it black, and peeking lets no light in" {
+  set_time_limit(2m)
+  tab = open_paused()
+  tab.click("Broad brush")
+  drag_between(tab, (15, 44), (15, 48))
+  expect hue_at(tab, 15, 46) == :silver and hue_at(tab, 38, 46) == :mud
+  tab.click("Peek")
+  grow_for(tab, 14)
+  expect hue_at(tab, 15, 46) == :black and hue_at(tab, 38, 42) == :purple
+  tab.click("Peek")
+  expect hue_at(tab, 15, 46) == :silver
+}
+
+test "each stroke is one step to undo, and one that changes nothing is no step" {
+  tab = open_paused()
+  expect tab.is_disabled("Undo") and tab.is_disabled("Peel all")
+  tab.click("Wrap all")
+  expect tab.is_disabled("Wrap all")
+  drag_between(tab, (5, 5), (9, 9))
+  tab.click("Peel")
+  drag_between(tab, (10, 50), (40, 50))
+  expect hue_at(tab, 25, 50) == :mud and hue_at(tab, 25, 60) == :silver
+  tab.click("Undo")
+  expect hue_at(tab, 25, 50) == :silver
+  tab.click("Undo")
+  expect hue_at(tab, 25, 50) == :mud and tab.is_disabled("Undo")
+}
+
+test "moving with no button down, or with the right one, wraps nothing" {
+  tab = open_paused()
+  point_at_patch(tab, 10, 50)
+  point_at_patch(tab, 40, 50)
+  tab.right_click(css("canvas"))
+  expect tab.is_disabled("Peel all")
+}
+
+test "a stroke that's let go outside the jar ends there" {
+  tab = open_paused()
+  point_at_patch(tab, 30, 50)
+  tab.pointer_down()
+  point_at_patch(tab, 70, 50)
+  tab.pointer_up()
+  point_at_patch(tab, 20, 70)
+  expect hue_at(tab, 42, 50) == :silver and hue_at(tab, 20, 70) == :mud
+}
+
+test "a second finger doesn't join a stroke, and a canceled touch ends it" {
+  tab = open_paused()
+  tab.finger_down(css("canvas"), 100.0, 400.0)
+  tab.finger_down(css("canvas"), 300.0, 600.0, finger: 2)
+  tab.finger_move(css("canvas"), 300.0, 500.0, finger: 2)
+  expect hue_at(tab, 11, 47) == :silver
+    and hue_at(tab, 39, 68) == :mud
+    and hue_at(tab, 25, 54) == :mud
+  tab.cancel_touch()
+  tab.click("Undo")
+  expect tab.is_disabled("Peel all")
+}
