@@ -1,9 +1,10 @@
 // A Rainbow of Mud: a jar of pond mud to tend, whose microbes paint it in bands.
+import widgets/toasts
 import widgets/tooltips
 import ./views/lamps { LampSwitches }
 import ./views/stage { Stage }
 import ./views/time_bar { TimeBar }
-import ./views/toolbox { FoilTools }
+import ./views/toolbox { FoilTools, SnackTools }
 
 view Page() {
   <main class="bench dark">
@@ -20,7 +21,9 @@ view Page() {
     <div class="tools panels">
       <FoilTools/>
       <LampSwitches/>
+      <SnackTools/>
     </div>
     <tooltips.Tooltips/>
+    <toasts.ToastList/>
   </main>
 }

@@ -33,6 +33,12 @@ pub fn drag_between(tab: BrowserTab, from: (Int, Int), to: (Int, Int)) {
   tab.pointer_up()
 }
 
+pub fn click_patch(tab: BrowserTab, column: Int, row: Int) {
+  point_at_patch(tab, column, row)
+  tab.pointer_down()
+  tab.pointer_up()
+}
+
 pub type Hue = teal | rust | pale | purple | green | black | silver | mud
 
 // The commonest hue round a patch's middle, since any one pixel may be grit or a bubble.

@@ -48,3 +48,42 @@ test "a snack in the corner keeps all of its sulfur, and one in the water is ref
   expect jar.bury(:egg, patch_at(0, 89))
   expect after_days(jar, 1).sediment.sum(Mud.sulfur) == before + 420_000
 }
+
+// These are the promises that the page makes about each snack.
+
+// The leader of each patch along a row, three weeks after a snack was buried in the middle of it.
+fn row_after_burying(snack: Snack, row: Int) -> List<Species?> {
+  var jar = after_days(Jar(1), 14)
+  expect jar.bury(snack, patch_at(27, row))
+  later = after_days(jar, 20)
+  List.filled_by(columns, column => leader(later, patch_at(column, row)))
+}
+
+test "an egg raises green in purple mud, and black in green" {
+  set_time_limit(2m)
+  in_purple = row_after_burying(:egg, 42)
+  expect in_purple[27] == :green and in_purple[2] == :purple
+  in_green = row_after_burying(:egg, 66)
+  expect in_green[27] == :black and in_green[2] == :green
+}
+
+test "a nail opens a purple eye in green mud" {
+  set_time_limit(2m)
+  leaders = row_after_burying(:nail, 64)
+  expect leaders[27] == :purple and leaders[2] == :green
+}
+
+test "a tablet grows rust ringed with cream" {
+  set_time_limit(2m)
+  leaders = row_after_burying(:tablet, 48)
+  rust = leaders.find(:rust) else panic("there's no rust")
+  expect leaders[..rust].has(:cream) and leaders[27..].has(:cream)
+}
+
+test "paper sends up bubbles" {
+  set_time_limit(2m)
+  var jar = after_days(Jar(1), 14)
+  plain = after_days(jar, 3)
+  expect jar.bury(:paper, patch_at(27, 80))
+  expect after_days(jar, 3).bubbles.size > plain.bubbles.size + 8
+}

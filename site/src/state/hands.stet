@@ -1,11 +1,13 @@
 // The tool that's in hand, and what it's doing to the jar.
 import extra/undo
+import widgets/toasts
 import ../rules/brush { Brush }
 import ../rules/grid { Patch, patch_count }
 import ../rules/light { Foil }
+import ../rules/snack { Snack }
 import ./shelf
 
-pub type Tool = wrap | peel
+pub type Tool = look | wrap | peel | bury(Snack)
 
 // A stroke belongs to the pointer that began it, and keeps the way it began even if the tool
 // changes.
@@ -30,6 +32,8 @@ pub fn toggle_peeking() { @is_peeking = not @is_peeking }
 pub fn press(pointer: Int, patch: Patch) {
   if @stroke is some(begun) and begun.pointer != pointer { return }
   end_stroke()
+  @aim = patch
+  if @tool is not :wrap | :peel { return }
   @stroke = Stroke {
     pointer,
     last: patch,
@@ -54,6 +58,13 @@ pub fn move_to(pointer: Int, patch: Patch) {
 
 pub fn release(pointer: Int) {
   if @stroke?.pointer == pointer { end_stroke() }
+}
+
+// Buries the snack that's in hand, if there is one.
+pub fn tap(patch: Patch) {
+  if @tool is :bury(snack) and not shelf.bury(snack, patch) {
+    toasts.show("That's only water. Bury it in the mud below.")
+  }
 }
 
 fn end_stroke() {

@@ -1,7 +1,9 @@
 // The jar that's being tended, and the passing of its time.
 import ../picture/photo as photos
+import ../rules/grid { Patch }
 import ../rules/jar { Jar }
 import ../rules/light { Foil, Lamp, Tier }
+import ../rules/snack { Snack }
 
 pub table Speed | label: Str | hours_a_second: F64 {
   slow          | "Slow"     | 6.0
@@ -21,6 +23,8 @@ pub live photo = photos.of(@current)
 pub fn set_lamp(tier: Tier, lamp: Lamp) { @current.set_lamp(tier, lamp) }
 
 pub fn set_foil(foil: Foil) { @current.set_foil(foil) }
+
+pub fn bury(snack: Snack, patch: Patch) -> Bool { @current.bury(snack, patch) }
 
 pub fn set_speed(chosen: Speed) {
   @speed = chosen

@@ -9,8 +9,10 @@ canvas {
   display: block;
   width: var(--jar-width);
   cursor: crosshair;
-  touch-action: none;
 }
+
+/* With any other tool, a finger can scroll the page. */
+.brushing { touch-action: none }
 
 svg {
   position: absolute;

@@ -42,6 +42,7 @@ view JarCanvas() {
   <canvas
     width={glass.width * @sharpness}
     height={glass.height * @sharpness}
+    class.brushing={hands.tool is :wrap | :peel}
     role="img"
     aria-label="The jar"
     on.mount={@artist = Painter.for_jar(element, shelf.current)}
@@ -49,6 +50,7 @@ view JarCanvas() {
     on.pointermove={hands.move_to(event.id, patch_of(event))}
     on.pointerup={hands.release(event.id)}
     on.pointercancel={hands.release(event.id)}
+    on.click={hands.tap(patch_of(event))}
   ></canvas>
 }
 
@@ -65,13 +67,17 @@ view Overlay() {
   >
     <g transform="scale({grain.patch_pixels})">
       if hands.aim is some(aim) {
-        <circle
-          class="reach"
-          cx={F64(aim.column()) + 0.5}
-          cy={F64(aim.row()) + 0.5}
-          r={hands.brush.radius}
-        />
+        <circle class="reach" cx={F64(aim.column()) + 0.5} cy={F64(aim.row()) + 0.5} r={reach()}/>
       }
     </g>
   </svg>
+}
+
+// How far the tool in hand reaches, in patches.
+fn reach() -> F64 {
+  match hands.tool {
+    :look => 1.0
+    :wrap | :peel => hands.brush.radius
+    :bury(_) => 2.5
+  }
 }

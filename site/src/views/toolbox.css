@@ -3,10 +3,14 @@
   gap: 0.3rem;
 }
 
-.choices > button { flex: 1 }
+.choices > button {
+  flex: 1;
+  gap: 0.25rem;
+  padding-inline: 0.3rem;
+}
 
 .segmented button {
-  width: 2rem;
+  width: 1.7rem;
   padding: 0;
 }
 
@@ -25,3 +29,14 @@
 
 .actions button { padding-inline: 0.45rem }
 .actions label { margin-left: auto }
+
+.snacks {
+  display: grid;
+  grid-template-columns: 1fr 1fr;
+  gap: 0.3rem;
+}
+
+.snacks button { justify-content: start }
+
+/* The hint changes with the snack, so it keeps room for the longest. */
+.snacks + .hint { min-height: 2.8em }

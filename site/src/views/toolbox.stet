@@ -2,6 +2,7 @@
 import icons { Icon }
 import ../rules/brush { Brush }
 import ../rules/grid { patch_count }
+import ../rules/snack { Snack }
 import ../state/hands { Tool }
 import ../state/shelf
 
@@ -11,6 +12,7 @@ pub view FoilTools() {
   <section>
     <h2>"Foil"</h2>
     <div class="choices">
+      <ToolButton tool={:look} icon={icons.search} label="Look"/>
       <ToolButton tool={:wrap} icon={icons.paint_roller} label="Wrap"/>
       <ToolButton tool={:peel} icon={icons.eraser} label="Peel"/>
       <div class="segmented" role="group" aria-label="Brush">
@@ -51,6 +53,38 @@ pub view FoilTools() {
     </div>
     <p class="hint">"Drag on the jar. No light gets through foil, even while you peek under it."</p>
   </section>
+}
+
+pub view SnackTools() {
+  <section>
+    <h2>"Snacks"</h2>
+    <div class="snacks">
+      for snack in Snack.all {
+        <ToolButton tool={:bury(snack)} icon={icon_of(snack)} label={snack.label}/>
+      }
+    </div>
+    <p class="hint">
+      if hands.tool is :bury(snack) {
+        {effect(snack)}
+      } else {
+        "Pick one, and then press the mud to bury it."
+      }
+    </p>
+  </section>
+}
+
+table icon_of(snack: Snack) -> icons.Drawing {
+  :egg    => icons.egg
+  :paper  => icons.newspaper
+  :nail   => icons.pin
+  :tablet => icons.tablets
+}
+
+table effect(snack: Snack) -> Text {
+  :egg    => "Adds {snack.sulfur.with_commas()} units of sulfur. It raises a green bloom in purple mud, or a black one in green."
+  :paper  => "Feeds the black microbes for months, and sends up bubbles that stir the layers."
+  :nail   => "Locks sulfide away, which opens a purple eye in green mud."
+  :tablet => "Seeps oxygen for weeks, and grows a sun of rust ringed with cream."
 }
 
 view ToolButton(tool: Tool, icon: icons.Drawing, label: Str) {

@@ -1,5 +1,5 @@
 import test_tabs { BrowserTab, css }
-import ../page_helpers { drag_between, grow_for, hue_at, open_paused, point_at_patch }
+import ../page_helpers { click_patch, drag_between, grow_for, hue_at, open_paused, point_at_patch }
 
 with test_tabs
 
@@ -60,4 +60,14 @@ test "a second finger doesn't join a stroke, and a canceled touch ends it" {
   tab.cancel_touch()
   tab.click("Undo")
   expect tab.is_disabled("Peel all")
+}
+
+test "a snack is buried where the mud is pressed, but not in the water" {
+  tab = open_paused()
+  tab.click("Egg yolk")
+  click_patch(tab, 20, 50)
+  expect hue_at(tab, 20, 50) == :pale and hue_at(tab, 20, 56) == :mud
+  expect tab.is_disabled("Peel all") and tab.count(css(".toast")) == 0
+  click_patch(tab, 20, 3)
+  expect tab.is_visible("That's only water. Bury it in the mud below.")
 }
