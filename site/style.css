@@ -32,6 +32,7 @@ body {
 
 .title { grid-area: title }
 .tools { grid-area: tools }
+.notes { grid-area: notes }
 .middle { grid-area: middle; align-self: start }
 
 .title h1 {
@@ -56,6 +57,8 @@ body {
 }
 
 .panels h2 {
+  display: flex;
+  justify-content: space-between;
   margin: 0 0 0.45rem;
   font: 600 0.75rem var(--font-sans);
   letter-spacing: 0.09em;
@@ -63,8 +66,14 @@ body {
   color: var(--muted-foreground);
 }
 
+.panels h2 span {
+  font-weight: 400;
+  letter-spacing: 0;
+  text-transform: none;
+}
+
 .panels button[aria-pressed="true"] {
-  border-color: var(--primary);
+  box-shadow: inset 0 0 0 1.5px var(--primary);
   background: color-mix(in srgb, var(--primary) 16%, transparent);
 }
 
@@ -74,3 +83,10 @@ body {
   line-height: 1.4;
   color: var(--muted-foreground);
 }
+
+.microbe-teal { --microbe: #3fc1b0 }
+.microbe-rust { --microbe: #e8802a }
+.microbe-cream { --microbe: #faeece }
+.microbe-purple { --microbe: #b5399a }
+.microbe-green { --microbe: #7fbe34 }
+.microbe-black { --microbe: #0c0a0e }

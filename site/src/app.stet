@@ -1,7 +1,9 @@
 // A Rainbow of Mud: a jar of pond mud to tend, whose microbes paint it in bands.
 import widgets/toasts
 import widgets/tooltips
+import ./views/field_guide { FieldGuide }
 import ./views/lamps { LampSwitches }
+import ./views/magnifier { Magnifier }
 import ./views/stage { Stage }
 import ./views/time_bar { TimeBar }
 import ./views/toolbox { FoilTools, SnackTools }
@@ -22,6 +24,10 @@ view Page() {
       <FoilTools/>
       <LampSwitches/>
       <SnackTools/>
+    </div>
+    <div class="notes panels">
+      <Magnifier/>
+      <FieldGuide/>
     </div>
     <tooltips.Tooltips/>
     <toasts.ToastList/>

@@ -70,11 +70,11 @@ table glow(lamp: Lamp) -> Str {
 
 // Only the edge by the lamp takes its color, so that the microbes' own colors can still be seen.
 fn draw_lamplight(pen: CanvasRenderingContext2D, tier: Int, lamp: Lamp) {
-  gradient = pen.create_linear_gradient(0, 0, 70, 0)
-  gradient.add_color_stop(0, "rgb({glow(lamp)} / 0.4)")
+  gradient = pen.create_linear_gradient(0, 0, 44, 0)
+  gradient.add_color_stop(0, "rgb({glow(lamp)} / 0.3)")
   gradient.add_color_stop(1, "rgb({glow(lamp)} / 0)")
   pen.fill_style = gradient
-  pen.fill_rect(0, tier * tier_rows * patch_pixels, 70, tier_rows * patch_pixels)
+  pen.fill_rect(0, tier * tier_rows * patch_pixels, 44, tier_rows * patch_pixels)
 }
 
 fn draw_bubble(pen: CanvasRenderingContext2D, bubble: Bubble) {

@@ -1,15 +1,9 @@
 import ./grid { columns, patch_at, rows }
+import ./survey { leader }
 
 pub fn after_days(take jar: Jar, days: Int) -> Jar {
   for _ in 0..days * hours_per_day { jar.pass_hour() }
   jar
-}
-
-// The largest colony in a patch. Black lives behind the others, so it only counts where it's alone.
-fn leader(jar: Jar, patch: Patch) -> Species? {
-  kind = try Species.all[..5].max_by(kind => jar.colony(kind, patch))
-  if jar.colony(kind, patch) > 60 { return kind }
-  if jar.colony(:black, patch) > 60 { :black } else { none }
 }
 
 // The species that lead most of a row, from the top, with no repeats.

@@ -2,7 +2,7 @@
 import extra/undo
 import widgets/toasts
 import ../rules/brush { Brush }
-import ../rules/grid { Patch, patch_count }
+import ../rules/grid { Patch, columns, patch_at, patch_count, rows }
 import ../rules/light { Foil }
 import ../rules/snack { Snack }
 import ./shelf
@@ -18,7 +18,7 @@ pub var brush = Brush.medium
 pub var is_peeking = false
 
 // The patch that the pointer is over, or was last over.
-pub var aim: Patch? = none
+pub var aim = patch_at(columns / 2, rows / 2)
 
 var stroke: Stroke? = none
 var foil_history = undo.History<Foil>.new(max_steps: 50)

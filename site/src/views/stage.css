@@ -29,4 +29,5 @@ svg {
   opacity: 0;
 }
 
+.pinned,
 .jar:hover .reach { opacity: 1 }

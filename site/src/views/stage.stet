@@ -66,9 +66,13 @@ view Overlay() {
     aria-hidden="true"
   >
     <g transform="scale({grain.patch_pixels})">
-      if hands.aim is some(aim) {
-        <circle class="reach" cx={F64(aim.column()) + 0.5} cy={F64(aim.row()) + 0.5} r={reach()}/>
-      }
+      <circle
+        class="reach"
+        class.pinned={hands.tool == :look}
+        cx={F64(hands.aim.column()) + 0.5}
+        cy={F64(hands.aim.row()) + 0.5}
+        r={reach()}
+      />
     </g>
   </svg>
 }

@@ -1,0 +1,93 @@
+// What the page reports about a jar.
+import ./grid { Patch, Row, columns, patch_at, patch_count }
+import ./growth
+import ./jar { Jar }
+import ./mud { Mud }
+import ./species { Factor, Species, is_supported, species_count }
+
+// A colony has to be larger than this to color its patch.
+const faintest = 60
+
+// The species whose color a patch shows. Black lives behind the others, so it only shows alone.
+pub fn leader(jar: Jar, patch: Patch) -> Species? {
+  var found: Species? = none, largest: u8 = faintest
+  for kind in Species.all {
+    size = jar.colony(kind, patch)
+    if size > largest and (kind != :black or found is none) { (found, largest) = (kind, size) }
+  }
+
+  found
+}
+
+// The percentage of the glass that each species colors.
+pub fn coverage(jar: Jar) -> List<F64> {
+  var counts = List.filled(species_count, 0)
+  for patch in 0..patch_count {
+    if leader(jar, patch) is some(kind) { counts[Int(kind)] += 1 }
+  }
+
+  counts.map(count => F64(count) * 100.0 / F64(patch_count))
+}
+
+// How a species is doing in one patch.
+pub type Outlook =
+  | lacks(Factor)
+  | has_too_much(Factor)
+  | crowded_out
+  | unreached
+  | growing
+  | steady
+  | shrinking
+
+// A colony that's this close to the size that it's heading for counts as steady.
+const wobble = 12
+
+pub fn outlook(jar: Jar, kind: Species, patch: Patch) -> Outlook {
+  claim (result is :lacks(_) | :has_too_much(_))
+    == not is_supported(kind, jar.sediment[patch], jar.lighting.at(patch))
+
+  (here, light) = (jar.sediment[patch], jar.lighting.at(patch))
+  for need in kind.needs() {
+    level = need.factor.level(here, light)
+    if level <= need.least { return :lacks(need.factor) }
+    if level >= need.most { return :has_too_much(need.factor) }
+  }
+
+  size = Int(jar.colony(kind, patch))
+  room = Int(growth.room_for(kind, jar.life, here, light, patch))
+  if room == 0 { return :crowded_out }
+  if size == 0 { return :unreached }
+  if size < room - wobble { :growing } else if size > room + wobble { :shrinking } else { :steady }
+}
+
+// The jar's sulfur, counted afresh in each of its forms.
+pub data SulfurCount {
+  sulfide: Int = 0,
+  sulfate: Int = 0,
+  granules: Int = 0,
+  iron_sulfide: Int = 0,
+  egg: Int = 0,
+}
+
+pub fn SulfurCount.total(self) -> Int { @sulfide + @sulfate + @granules + @iron_sulfide + @egg }
+
+pub fn count_sulfur(jar: Jar) -> SulfurCount {
+  claim result.total() == jar.sulfur()
+
+  var count = SulfurCount {}
+  for here in jar.sediment {
+    count.sulfide += here.sulfide
+    count.sulfate += here.sulfate
+    count.granules += here.granules
+    count.iron_sulfide += here.iron_sulfide
+    count.egg += here.egg
+  }
+
+  count
+}
+
+// The average amount of something along one row.
+pub fn row_average(jar: Jar, row: Row, amount: fn(Mud) -> Int) -> Int {
+  first = patch_at(0, row)
+  jar.sediment[first..first + columns].sum(amount) / columns
+}

@@ -1,0 +1,32 @@
+import ./jar { after_days }
+
+test "a new jar has no color, and a grown one is nearly all color" {
+  expect coverage(Jar(1)) == List.filled(6, 0.0)
+  shares = coverage(after_days(Jar(1), 14))
+  expect 90.0 < shares.sum() <= 100.0 and shares.all(share => share > 3.0)
+}
+
+test "a patch's outlook follows its colony from bare mud to full growth" {
+  var jar = Jar(1)
+  patch = patch_at(26, 40)
+  expect not jar.sediment[patch].has_crumb
+  var seen = List<Outlook>()
+  for _ in 0..14 * 24 {
+    now = outlook(jar, :purple, patch)
+    if not seen.has(now) { seen.push(now) }
+    jar.pass_hour()
+  }
+
+  expect seen[..3] == [:unreached, :growing, :steady]
+  expect outlook(jar, :purple, patch_at(27, 66)) == :crowded_out
+  expect outlook(jar, :purple, patch_at(27, 2)) == :has_too_much(:oxygen)
+  jar.set_lamp(2, :red)
+  expect outlook(jar, :purple, patch) == :lacks(:amber_light)
+  jar.set_lamp(0, :red)
+  expect outlook(jar, :teal, patch_at(27, 2)) == :shrinking
+}
+
+test "a row's average is of that row alone" {
+  expect row_average(Jar(1), 30, mud => mud.sulfide) == 120
+  expect row_average(Jar(1), 89, mud => mud.sulfate) == 395
+}
