@@ -9,7 +9,7 @@
 
   /* The jar is as large as will fit above the time bar. */
   --jar-width: clamp(220px, (100dvh - 100px) * 0.59, 600px);
-  --side-width: 76px;
+  --side-width: 64px;
 }
 
 body {

@@ -5,6 +5,7 @@ import ./views/field_guide { FieldGuide }
 import ./views/lamps { LampSwitches }
 import ./views/magnifier { Magnifier }
 import ./views/stage { Stage }
+import ./views/sulfur { SulfurLedger }
 import ./views/time_bar { TimeBar }
 import ./views/toolbox { FoilTools, SnackTools }
 
@@ -28,6 +29,7 @@ view Page() {
     <div class="notes panels">
       <Magnifier/>
       <FieldGuide/>
+      <SulfurLedger/>
     </div>
     <tooltips.Tooltips/>
     <toasts.ToastList/>

@@ -8,6 +8,7 @@ import ../rules/light { Foil }
 import ../state/hands
 import ../state/shelf
 import ./lamps { LampStand }
+import ./sulfur { DepthGauge }
 
 pub view Stage() {
   <div class="stage">
@@ -16,6 +17,7 @@ pub view Stage() {
       <JarCanvas key={shelf.current.seed}/>
       <Overlay/>
     </div>
+    <DepthGauge/>
   </div>
 }
 
