@@ -90,3 +90,9 @@ body {
 .microbe-purple { --microbe: #b5399a }
 .microbe-green { --microbe: #7fbe34 }
 .microbe-black { --microbe: #0c0a0e }
+
+/* What's about the jar as it is now fades while the time-lapse shows its past. */
+[inert] {
+  opacity: 0.25;
+  transition: opacity 0.3s;
+}

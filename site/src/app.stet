@@ -1,6 +1,7 @@
 // A Rainbow of Mud: a jar of pond mud to tend, whose microbes paint it in bands.
 import widgets/toasts
 import widgets/tooltips
+import ./state/lapse
 import ./views/field_guide { FieldGuide }
 import ./views/lamps { LampSwitches }
 import ./views/magnifier { Magnifier }
@@ -21,12 +22,12 @@ view Page() {
       <Stage/>
       <TimeBar/>
     </div>
-    <div class="tools panels">
+    <div class="tools panels" inert={lapse.is_open}>
       <FoilTools/>
       <LampSwitches/>
       <SnackTools/>
     </div>
-    <div class="notes panels">
+    <div class="notes panels" inert={lapse.is_open}>
       <Magnifier/>
       <FieldGuide/>
       <SulfurLedger/>

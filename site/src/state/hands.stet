@@ -5,6 +5,7 @@ import ../rules/brush { Brush }
 import ../rules/grid { Patch, columns, patch_at, patch_count, rows }
 import ../rules/light { Foil }
 import ../rules/snack { Snack }
+import ./lapse
 import ./shelf
 
 pub type Tool = look | wrap | peel | bury(Snack)
@@ -32,6 +33,7 @@ pub fn toggle_peeking() { @is_peeking = not @is_peeking }
 pub fn press(pointer: Int, patch: Patch) {
   if @stroke is some(begun) and begun.pointer != pointer { return }
   end_stroke()
+  if lapse.is_open { return }
   @aim = patch
   if @tool is not :wrap | :peel { return }
   @stroke = Stroke {
@@ -45,6 +47,7 @@ pub fn press(pointer: Int, patch: Patch) {
 }
 
 pub fn move_to(pointer: Int, patch: Patch) {
+  if lapse.is_open { return end_stroke() }
   if @stroke is some(begun) {
     if begun.pointer != pointer { return }
     var foil: Foil = copy shelf.current.lighting.foil
@@ -62,6 +65,7 @@ pub fn release(pointer: Int) {
 
 // Buries the snack that's in hand, if there is one.
 pub fn tap(patch: Patch) {
+  if lapse.is_open { return }
   if @tool is :bury(snack) and not shelf.bury(snack, patch) {
     toasts.show("That's only water. Bury it in the mud below.")
   }

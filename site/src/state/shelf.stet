@@ -1,9 +1,11 @@
 // The jar that's being tended, and the passing of its time.
+import ../picture/album { Album }
 import ../picture/photo as photos
 import ../rules/grid { Patch }
 import ../rules/jar { Jar }
 import ../rules/light { Foil, Lamp, Tier }
 import ../rules/snack { Snack }
+import ./lapse
 
 pub table Speed | label: Str | hours_a_second: F64 {
   slow          | "Slow"     | 6.0
@@ -14,7 +16,10 @@ pub table Speed | label: Str | hours_a_second: F64 {
 // A slow device lets the jar fall behind, so that the page stays responsive.
 const max_hours_a_frame = 6.0
 
+const hours_between_photos = 6
+
 pub var current = Jar(u32(Random.below(1_000_000_000)))
+pub var album = Album(photos.of(@current))
 pub var speed = Speed.steady
 pub var is_paused = false
 
@@ -26,6 +31,8 @@ pub fn set_foil(foil: Foil) { @current.set_foil(foil) }
 
 pub fn bury(snack: Snack, patch: Patch) -> Bool { @current.bury(snack, patch) }
 
+pub fn take_photo() { @album.add(photos.of(@current)) }
+
 pub fn set_speed(chosen: Speed) {
   @speed = chosen
   @is_paused = false
@@ -34,7 +41,7 @@ pub fn set_speed(chosen: Speed) {
 pub fn toggle_pause() { @is_paused = not @is_paused }
 
 task pass_time {
-  run while not @is_paused
+  run while not @is_paused and not lapse.is_open
 
   var last_frame = await Window.next_frame(), hours_due = 0.0
   loop {
@@ -44,6 +51,7 @@ task pass_time {
     last_frame = now
     while hours_due >= 1.0 {
       @current.pass_hour()
+      if @current.hour % hours_between_photos == 0 { take_photo() }
       hours_due -= 1.0
     }
   }

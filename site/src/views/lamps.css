@@ -25,7 +25,7 @@
   position: relative;
   width: var(--side-width);
   height: 100%;
-  cursor: pointer;
+  opacity: 1;
 }
 
 /* The beam. */

@@ -1,14 +1,16 @@
 // The stand of lamps beside the jar.
 import ../rules/light { Lamp, tier_count }
+import ../state/lapse
 import ../state/shelf
 
 pub view LampStand() {
   <div class="stand" role="group" aria-label="Lamps">
     for tier in 0..tier_count {
-      lamp = shelf.photo.lamps[tier]
+      lamp = lapse.shown.lamps[tier]
       <button
         class="plain lamp lamp-{lamp.name}"
         aria-label="Lamp {tier + 1}: {lamp.label}"
+        disabled={lapse.is_open}
         on.click={shelf.set_lamp(tier, next_color(lamp))}
       >
         <span class="bulb"></span>

@@ -6,6 +6,7 @@ import ../picture/painter { Painter }
 import ../rules/grid { Patch }
 import ../rules/light { Foil }
 import ../state/hands
+import ../state/lapse
 import ../state/shelf
 import ./lamps { LampStand }
 import ./sulfur { DepthGauge }
@@ -15,9 +16,9 @@ pub view Stage() {
     <LampStand/>
     <div class="jar">
       <JarCanvas key={shelf.current.seed}/>
-      <Overlay/>
+      if not lapse.is_open { <Overlay/> }
     </div>
-    <DepthGauge/>
+    <DepthGauge is_idle={lapse.is_open}/>
   </div>
 }
 
@@ -27,10 +28,10 @@ view JarCanvas() {
   var sharpness = if window.device_pixel_ratio > 1.0 { 2 } else { 1 }
 
   live foil = shelf.current.lighting.foil
-  live foil_opacity = if hands.is_peeking { 0.1 } else { 1.0 }
+  live foil_opacity = if lapse.is_open { 0.0 } else if hands.is_peeking { 0.1 } else { 1.0 }
 
   task repaint {
-    restart on @artist is none, shelf.photo, @foil, @foil_opacity
+    restart on @artist is none, lapse.shown, @foil, @foil_opacity
 
     if @artist is not some(artist) { return }
     if @laid_foil != @foil {
@@ -38,13 +39,13 @@ view JarCanvas() {
       @laid_foil = @foil
     }
 
-    artist.paint(shelf.photo, shelf.current.bubbles, @foil_opacity)
+    artist.paint(lapse.shown, if lapse.is_open { [] } else { shelf.current.bubbles }, @foil_opacity)
   }
 
   <canvas
     width={glass.width * @sharpness}
     height={glass.height * @sharpness}
-    class.brushing={hands.tool is :wrap | :peel}
+    class.brushing={hands.tool is :wrap | :peel and not lapse.is_open}
     role="img"
     aria-label="The jar"
     on.mount={@artist = Painter.for_jar(element, shelf.current)}

@@ -37,11 +37,11 @@ pub view SulfurLedger() {
 const gauge_width = 40
 const gauge_limit = 2000
 
-pub view DepthGauge() {
+pub view DepthGauge(is_idle: Bool) {
   live oxygen = profile(mud => mud.oxygen)
   live sulfide = profile(mud => mud.sulfide)
 
-  <div class="gauge">
+  <div class="gauge" inert={is_idle}>
     <svg
       viewBox="0 0 {gauge_width} {rows}"
       preserveAspectRatio="none"

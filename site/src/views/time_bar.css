@@ -17,3 +17,10 @@
   font: 1.2rem var(--font-heading);
   font-variant-numeric: tabular-nums;
 }
+
+input {
+  flex: 1;
+  width: 5rem;
+}
+
+.primary { margin-left: auto }

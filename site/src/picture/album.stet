@@ -1,0 +1,58 @@
+// The photos that make up a jar's time-lapse.
+import ./photo { Photo }
+
+pub const max_photos = 120
+
+// `change` is how much the photo differs from the one before it.
+pub data Frame { photo: Photo, change: Size }
+
+pub type Album { pub readonly frames: List<Frame> }
+  claim 1 <= @frames.size <= max_photos
+  // The time-lapse never runs backward.
+  claim every i in 1..@frames.size { @frames[i - 1].photo.hour < @frames[i].photo.hour }
+
+pub fn Album.new(take first: Photo) -> Album {
+  Album { frames: [Frame { photo: first, change: 0 }] }
+}
+
+pub fn Album.newest(self) -> read Photo { @frames[@frames.size - 1].photo }
+
+// Adds a photo, unless it's no later than the newest. A full album drops the photo round which the
+// least happened, so that the time-lapse hurries through quiet weeks and lingers on busy days.
+pub fn Album.add(edit self, take photo: Photo) {
+  claim @frames[0].photo == old @frames[0].photo
+  claim if photo.hour > old @newest().hour { @newest() == photo } else { identical(self, old self) }
+
+  if photo.hour <= @newest().hour { return }
+  if @frames.size == max_photos { @drop(dullest(@frames)) }
+  change = difference(@newest(), photo)
+  @frames.push(Frame { photo, change })
+}
+
+fn Album.drop(edit self, at: Int) {
+  require 0 < at < @frames.size - 1
+
+  _ = @frames.remove(at)
+  @frames[at].change = difference(@frames[at - 1].photo, @frames[at].photo)
+}
+
+// The position of the frame that would be missed least, which is never the first or the last.
+fn dullest(frames: [Frame]) -> Int {
+  require frames.size > 2
+  claim 0 < result < frames.size - 1
+
+  var found = 1
+  for i in 2..frames.size - 1 {
+    if frames[i].change + frames[i + 1].change < frames[found].change + frames[found + 1].change {
+      found = i
+    }
+  }
+
+  found
+}
+
+fn difference(a: Photo, b: Photo) -> Size {
+  var total = 0
+  for i, level in a.colors { total += (Int(level) - b.colors[i]).abs() }
+  total
+}

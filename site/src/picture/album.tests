@@ -1,0 +1,22 @@
+import ../rules/grid { patch_count }
+import ../rules/light { Lighting }
+
+fn gray_photo(hour: Int, level: Int) -> Photo {
+  Photo { hour, lamps: Lighting {}.lamps, colors: List.filled(patch_count * 3, u8(level)) }
+}
+
+fn hours(album: Album) -> List<Int> { album.frames.map(frame => Int(frame.photo.hour)) }
+
+test "a photo that's no later than the newest is left out" {
+  var album = Album(gray_photo(0, 0))
+  for hour in [0, 6, 6, 3, 12] { album.add(gray_photo(hour, 0)) }
+  expect hours(album) == [0, 6, 12]
+}
+
+test "a full album keeps its ends and its busy spell, and thins out the quiet ones" {
+  var album = Album(gray_photo(0, 0))
+  for hour in 1..=400 { album.add(gray_photo(hour, (hour - 150).clamp(0, 50))) }
+  kept = hours(album)
+  expect kept.size == 120 and kept[0] == 0 and kept[119] == 400
+  for hour in 150..=200 { expect kept.has(hour) }
+}
