@@ -1,0 +1,84 @@
+// Pictures to try to grow, and how close a jar has come to one.
+import ./grid { Patch, patch_count }
+import ./jar { Jar }
+import ./letters { Letter }
+import ./light { Foil }
+import ./species { Species, species_count }
+import ./survey
+
+// The species that's wanted in each patch, or none where any will do.
+pub type Design = List<Species?> where it.size == patch_count
+
+// Purple and green only grow well between these rows, so the designs keep to them.
+const top_row = 34
+const bottom_row = 70
+
+pub fn initial(letter: Letter) -> Design {
+  shape = letter.shape()
+  List.filled_by(patch_count, patch => {
+    if shape[patch] {
+      some(Species.purple)
+    } else if Patch(patch).row() >= top_row - 2 {
+      some(Species.black)
+    } else {
+      none
+    }
+  })
+}
+
+// A sun in a purple sky, over black mountains and a green meadow.
+pub fn landscape() -> Design { List.filled_by(patch_count, patch => landscape_at(patch)) }
+
+pub const sun_column = 12
+pub const sun_row = 41
+
+// Each is a column and a row.
+const peaks = [(28, 45), (39, 39), (51, 46)]
+
+fn landscape_at(patch: Patch) -> Species? {
+  (column, row) = (patch.column(), patch.row())
+  from_sun = F64((column - sun_column).pow(2) + (row - sun_row).pow(2)).sqrt()
+  meadow_row = 59.0 + 2.5 * (F64(column) / 7.0).sin()
+  if from_sun < 5.5 { return :rust }
+  if from_sun < 10.5 or row < top_row or row >= bottom_row { return none }
+  if F64(row) > meadow_row { return :green }
+  if row >= 54 or peaks.any(((x, y)) => row - y >= (column - x).abs()) { :black } else { :purple }
+}
+
+// Foil over all that should be black.
+pub fn stencil(design: Design) -> Foil { design.map(wanted => wanted == Species.black) }
+
+pub type Percent = Int where 0 <= it <= 100
+
+// Each of the design's colors counts equally, however small its part is.
+pub fn likeness(design: Design, jar: Jar) -> Percent {
+  var wanted = List.filled(species_count, 0), matched = List.filled(species_count, 0)
+  for patch, choice in design {
+    kind = choice else continue
+    wanted[Int(kind)] += 1
+    if survey.leader(jar, patch) == kind { matched[Int(kind)] += 1 }
+  }
+
+  var scores = List<F64>()
+  for i, count in wanted {
+    if count > 0 { scores.push(F64(matched[i]) / F64(count)) }
+  }
+
+  average_percent(scores)
+}
+
+// A rainbow has this percentage of every color.
+pub const rainbow_share = 10
+
+pub fn rainbow_progress(jar: Jar) -> Percent {
+  average_percent(survey.coverage(jar).map(share => min(share / F64(rainbow_share), 1.0)))
+}
+
+// It's rounded down, so that 100 means that nothing is missing.
+fn average_percent(scores: [F64]) -> Percent {
+  if scores.is_empty() { return 100 }
+  (100.0 * scores.sum() / F64(scores.size)).floor().to_int_clamped(0, 100)
+}
+
+// A picture that's at least this alike counts as grown.
+pub const good_likeness = 85

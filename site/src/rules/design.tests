@@ -1,0 +1,43 @@
+// Each project can be finished by following the page's advice, and none finishes by itself.
+import ./grid { patch_at }
+import ./jar { after_days }
+
+test "an initial grows behind its stencil, under amber lamps" {
+  set_time_limit(2m)
+  (seed, letter) = each((1, Letter.a), (2, Letter.m), (3, Letter.i))
+  var jar = after_days(Jar(u32(seed)), 12)
+  expect likeness(initial(letter), jar) < 50
+  jar.set_foil(stencil(initial(letter)))
+  for tier in 0..5 { jar.set_lamp(tier, :amber) }
+  expect likeness(initial(letter), after_days(jar, 14)) >= good_likeness
+}
+
+test "a landscape grows from its stencil, two lamps and a tablet" {
+  set_time_limit(2m)
+  var jar = after_days(Jar(u32(each(1, 2, 3))), 12)
+  expect likeness(landscape(), jar) < 55
+  jar.set_foil(stencil(landscape()))
+  jar.set_lamp(2, :amber)
+  jar.set_lamp(3, :red)
+  expect likeness(landscape(), after_days(jar, 14)) < good_likeness
+  expect jar.bury(:tablet, patch_at(sun_column, sun_row))
+  expect likeness(landscape(), after_days(jar, 14)) >= good_likeness
+}
+
+test "a rainbow needs tablets for its cream" {
+  set_time_limit(2m)
+  var jar = after_days(Jar(u32(each(1, 2, 3))), 12)
+  expect 80 < rainbow_progress(jar) < 100
+  expect jar.bury(:tablet, patch_at(14, 48)) and jar.bury(:tablet, patch_at(40, 48))
+  expect rainbow_progress(after_days(jar, 14)) == 100
+}
+
+test "a small part counts as much as a large one, and an empty design is always met" {
+  jar = after_days(Jar(1), 14)
+  var design: Design = List.filled(patch_count, none)
+  expect likeness(design, jar) == 100
+  for column in 0..40 { design[patch_at(column, 2)] = :teal }
+  design[patch_at(27, 86)] = :black
+  design[patch_at(27, 3)] = :black
+  expect likeness(design, jar) == 75
+}
