@@ -5,6 +5,7 @@ import ./state/lapse
 import ./views/field_guide { FieldGuide }
 import ./views/lamps { LampSwitches }
 import ./views/magnifier { Magnifier }
+import ./views/project_card { ProjectCard }
 import ./views/stage { Stage }
 import ./views/sulfur { SulfurLedger }
 import ./views/time_bar { TimeBar }
@@ -26,6 +27,7 @@ view Page() {
       <FoilTools/>
       <LampSwitches/>
       <SnackTools/>
+      <ProjectCard/>
     </div>
     <div class="notes panels" inert={lapse.is_open}>
       <Magnifier/>

@@ -7,6 +7,7 @@ pub fn open_paused() -> BrowserTab {
   tab.click("Pause")
   tab.resize(1366, 820)
   tab.set_frame_rate(4)
+  tab.set_reduced_motion(true)
   tab
 }
 

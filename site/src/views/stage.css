@@ -31,3 +31,11 @@ svg {
 
 .pinned,
 .jar:hover .reach { opacity: 1 }
+
+.outline {
+  fill: none;
+  stroke: #fffc;
+  stroke-width: 0.18;
+  stroke-linecap: square;
+  filter: drop-shadow(0 0 0.15px #000);
+}

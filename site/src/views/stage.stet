@@ -3,10 +3,12 @@ import browser
 import ../picture/glass
 import ../picture/grain
 import ../picture/painter { Painter }
+import ../picture/tracing
 import ../rules/grid { Patch }
 import ../rules/light { Foil }
 import ../state/hands
 import ../state/lapse
+import ../state/project
 import ../state/shelf
 import ./lamps { LampStand }
 import ./sulfur { DepthGauge }
@@ -69,6 +71,9 @@ view Overlay() {
     aria-hidden="true"
   >
     <g transform="scale({grain.patch_pixels})">
+      if project.shows_outline and project.goal is some(wanted) {
+        <path class="outline" d={tracing.outline(wanted)}/>
+      }
       <circle
         class="reach"
         class.pinned={hands.tool == :look}

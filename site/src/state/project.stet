@@ -1,0 +1,37 @@
+// What the keeper is trying to grow.
+import ../rules/design { Design }
+import ../rules/letters { Letter }
+import ./hands
+import ./shelf
+
+pub table Project | label: Str {
+  rainbow | "Rainbow"
+  landscape | "Landscape"
+  initial | "Initial"
+}
+
+pub var chosen = Project.rainbow
+pub var letter = Letter.a
+pub var shows_outline = true
+
+// A rainbow may have any shape, so it has no design.
+pub live goal: Design? = match @chosen {
+  :rainbow => none
+  :landscape => design.landscape()
+  :initial => design.initial(@letter)
+}
+
+pub live progress = match @goal {
+  some(wanted) => design.likeness(wanted, shelf.current)
+  none => design.rainbow_progress(shelf.current)
+}
+
+pub live target = if @goal is none { 100 } else { design.good_likeness }
+
+pub fn choose(project: Project) { @chosen = project }
+pub fn choose_letter(choice: Letter) { @letter = choice }
+pub fn toggle_outline() { @shows_outline = not @shows_outline }
+
+pub fn wrap_stencil() {
+  if @goal is some(wanted) { hands.replace_foil(design.stencil(wanted)) }
+}

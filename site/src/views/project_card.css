@@ -1,0 +1,52 @@
+.project {
+  display: grid;
+  gap: 0.55rem;
+  margin: 0;
+  padding: 0.6rem 0 0;
+}
+
+.brief {
+  display: flex;
+  align-items: center;
+  gap: 0.75rem;
+}
+
+.brief .hint { margin: 0 }
+
+svg {
+  flex: none;
+  width: 90px;
+  height: 80px;
+  border-radius: 6px;
+  background: #5e4b35;
+  box-shadow: 0 0 0 1px #fff2;
+  shape-rendering: crispEdges;
+}
+
+path { fill: var(--microbe) }
+
+.stencil {
+  display: flex;
+  align-items: center;
+  gap: 0.4rem;
+}
+
+.stencil select { width: 4rem }
+.stencil label { margin-left: auto }
+
+.progress {
+  display: flex;
+  align-items: center;
+  gap: 0.5rem;
+  font-size: 0.85rem;
+  white-space: nowrap;
+}
+
+progress {
+  flex: 1;
+  width: 0;
+}
+
+.score { font-variant-numeric: tabular-nums }
+.verdict { color: var(--muted-foreground) }
+.grown .verdict { color: #b9dc6b }

@@ -1,0 +1,40 @@
+import test_tabs { BrowserTab, css }
+import ../page_helpers { grow_for, hue_at, open_paused }
+
+with test_tabs
+
+fn status(tab: BrowserTab) -> List<Text> { tab.texts(css(".score, .verdict")) }
+
+test "following the advice grows an initial" {
+  set_time_limit(3m)
+  tab = open_paused()
+  expect status(tab) == ["0%", "Aim for 100%."] and not tab.is_visible("Wrap it for me")
+  tab.click("Initial")
+  tab.type("Letter", "L")
+  expect status(tab) == ["0%", "Aim for 85%."]
+  tab.click("Wrap it for me")
+  expect hue_at(tab, 15, 50) == :mud and hue_at(tab, 33, 50) == :silver
+  tab.click("All lamps: Amber")
+  grow_for(tab, 14)
+  expect status(tab)[1] == "Grown! Watch the time-lapse."
+  tab.click("Peel all")
+  expect hue_at(tab, 15, 50) == :purple and hue_at(tab, 33, 50) == :black
+
+  tab.type("Letter", "T")
+  expect status(tab)[1] == "Aim for 85%."
+}
+
+test "a stencil can be undone, and its outline can be hidden" {
+  tab = open_paused()
+  tab.click("Wrap all")
+  expect tab.count(css(".outline")) == 0
+  tab.click("Landscape")
+  expect tab.count(css(".outline")) == 1
+  tab.click("Wrap it for me")
+  tab.click("Wrap it for me")
+  expect hue_at(tab, 39, 48) == :silver and hue_at(tab, 27, 66) == :mud
+  tab.click("Undo")
+  expect tab.is_disabled("Wrap all")
+  tab.click("Outline")
+  expect tab.count(css(".outline")) == 0
+}
