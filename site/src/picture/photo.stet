@@ -96,5 +96,5 @@ fn with_snacks(tint: Tint, mud: Mud) -> Tint {
     .toward(rgb(250.0, 204.0, 60.0), (F64(mud.egg) - 2000.0) / 12_000.0)
     .toward(rgb(222.0, 214.0, 196.0), (F64(mud.paper) - 30_000.0) / 70_000.0)
     .toward(rgb(132.0, 140.0, 152.0), (F64(mud.nail) - 2000.0) / 16_000.0)
-    .toward(rgb(190.0, 226.0, 255.0), (F64(mud.tablet) - 20_000.0) / 70_000.0)
+    .toward(rgb(255.0, 250.0, 232.0), (F64(mud.tablet) - 12_000.0) / 30_000.0)
 }

@@ -26,6 +26,6 @@ pub fn Snack.add_piece(self, edit mud: Mud) {
     :egg => mud.egg += @sulfur / piece_count
     :paper => mud.paper += 100_000
     :nail => mud.nail += 30_000
-    :tablet => mud.tablet += 100_000
+    :tablet => mud.tablet += 70_000
   }
 }

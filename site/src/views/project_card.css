@@ -18,7 +18,7 @@ svg {
   width: 90px;
   height: 80px;
   border-radius: 6px;
-  background: #5e4b35;
+  background: #dcc9a0;
   box-shadow: 0 0 0 1px #fff2;
   shape-rendering: crispEdges;
 }
