@@ -86,6 +86,11 @@ pub fn count_sulfur(jar: Jar) -> SulfurCount {
   count
 }
 
+// With less paper than this, the black microbes slow down, and then the bands begin to fade.
+const least_paper = 600_000
+
+pub fn is_hungry(jar: Jar) -> Bool { jar.sediment.sum(mud => mud.paper) < least_paper }
+
 // The average amount of something along one row.
 pub fn row_average(jar: Jar, row: Row, amount: fn(Mud) -> Int) -> Int {
   first = patch_at(0, row)

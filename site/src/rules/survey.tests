@@ -30,3 +30,17 @@ test "a row's average is of that row alone" {
   expect row_average(Jar(1), 30, mud => mud.sulfide) == 120
   expect row_average(Jar(1), 89, mud => mud.sulfate) == 395
 }
+
+test "a neglected jar warns before it fades, and paper brings it back" {
+  set_time_limit(3m)
+  var jar = after_days(Jar(1), 200)
+  expect not is_hungry(jar)
+  jar = after_days(jar, 70)
+  expect is_hungry(jar) and coverage(jar).sum() > 90.0
+  jar = after_days(jar, 180)
+  expect coverage(jar).sum() < 50.0
+
+  for column in [10, 27, 44] { expect jar.bury(:paper, patch_at(column, 72)) }
+  expect not is_hungry(jar)
+  expect coverage(after_days(jar, 50)).sum() > 80.0
+}

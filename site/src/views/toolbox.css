@@ -40,3 +40,5 @@
 
 /* The hint changes with the snack, so it keeps room for the longest. */
 .snacks + .hint { min-height: 2.8em }
+
+.hunger { color: var(--primary-text) }

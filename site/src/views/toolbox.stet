@@ -3,6 +3,7 @@ import icons { Icon }
 import ../rules/brush { Brush }
 import ../rules/grid { patch_count }
 import ../rules/snack { Snack }
+import ../rules/survey
 import ../state/hands { Tool }
 import ../state/shelf
 
@@ -56,8 +57,13 @@ pub view FoilTools() {
 }
 
 pub view SnackTools() {
+  live is_hungry = survey.is_hungry(shelf.current)
+
   <section>
-    <h2>"Snacks"</h2>
+    <h2>
+      "Snacks"
+      <span class="hunger" role="status">if @is_hungry { "The jar is hungry. Bury some paper." }</span>
+    </h2>
     <div class="snacks">
       for snack in Snack.all {
         <ToolButton tool={:bury(snack)} icon={icon_of(snack)} label={snack.label}/>
