@@ -2,6 +2,7 @@
 import widgets/toasts
 import widgets/tooltips
 import ./state/lapse
+import ./state/saving
 import ./views/field_guide { FieldGuide }
 import ./views/lamps { LampSwitches }
 import ./views/magnifier { Magnifier }
@@ -19,22 +20,26 @@ view Page() {
         "Pond mud, shredded paper and a little egg. Stand it in the light, and its microbes will paint it."
       </p>
     </header>
-    <div class="middle">
-      <Stage/>
-      <TimeBar/>
-    </div>
-    <div class="tools panels" inert={lapse.is_open}>
-      <FoilTools/>
-      <LampSwitches/>
-      <SnackTools/>
-      <ProjectCard/>
-    </div>
-    <div class="notes panels" inert={lapse.is_open}>
-      <Magnifier/>
-      <FieldGuide/>
-      <SulfurLedger/>
-    </div>
+    if saving.is_ready { <Bench/> }
     <tooltips.Tooltips/>
     <toasts.ToastList/>
   </main>
+}
+
+view Bench() {
+  <div class="middle">
+    <Stage/>
+    <TimeBar/>
+  </div>
+  <div class="tools panels" inert={lapse.is_open}>
+    <FoilTools/>
+    <LampSwitches/>
+    <SnackTools/>
+    <ProjectCard/>
+  </div>
+  <div class="notes panels" inert={lapse.is_open}>
+    <Magnifier/>
+    <FieldGuide/>
+    <SulfurLedger/>
+  </div>
 }

@@ -1,9 +1,14 @@
 // What the page tests share.
-import test_tabs { BrowserTab, TestColor, css, open_tab, wait }
+import test_tabs { BrowserTab, TestColor, becomes_true, css, open_tab, wait }
+
+pub fn wait_until_ready(tab: BrowserTab) {
+  expect becomes_true(1s, () => tab.is_visible(css("canvas")))
+}
 
 // Opens the page with its jar paused on day 0.
 pub fn open_paused() -> BrowserTab {
   tab = open_tab("/")
+  wait_until_ready(tab)
   tab.click("Pause")
   tab.resize(1366, 820)
   tab.set_frame_rate(4)

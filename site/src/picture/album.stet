@@ -1,4 +1,5 @@
 // The photos that make up a jar's time-lapse.
+import bytes { Bytes }
 import ./photo { Photo }
 
 pub const max_photos = 120
@@ -10,6 +11,8 @@ pub type Album { pub readonly frames: List<Frame> }
   claim 1 <= @frames.size <= max_photos
   // The time-lapse never runs backward.
   claim every i in 1..@frames.size { @frames[i - 1].photo.hour < @frames[i].photo.hour }
+
+pub Album is Bytes
 
 pub fn Album.new(take first: Photo) -> Album {
   Album { frames: [Frame { photo: first, change: 0 }] }

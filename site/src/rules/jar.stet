@@ -1,4 +1,5 @@
 // A whole jar. Other files can read it, but can only change it through these methods.
+import bytes { Bytes }
 import ./bubbles { Bubble }
 import ./filling
 import ./grid { Patch, patch_count }
@@ -24,6 +25,8 @@ pub type Jar {
 }
   // Sulfur changes form, but only a snack changes its total.
   claim every method except [bury] { @sulfur() == (old self).sulfur() }
+
+pub Jar is Bytes
 
 pub fn Jar.new(seed: u32) -> Jar {
   ground = terrain.from_seed(seed)

@@ -6,6 +6,11 @@ pub fn after_days(take jar: Jar, days: Int) -> Jar {
   jar
 }
 
+pub fn without_paper(take jar: Jar) -> Jar {
+  for edit here in jar.sediment { here.paper = 0 }
+  jar
+}
+
 // The species that lead most of a row, from the top, with no repeats.
 fn bands(jar: Jar) -> List<Species> {
   var found = List<Species>()

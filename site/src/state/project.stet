@@ -5,9 +5,9 @@ import ./hands
 import ./shelf
 
 pub table Project | label: Str {
-  rainbow | "Rainbow"
-  landscape | "Landscape"
-  initial | "Initial"
+  rainbow         | "Rainbow"
+  landscape       | "Landscape"
+  initial         | "Initial"
 }
 
 pub var chosen = Project.rainbow

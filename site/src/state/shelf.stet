@@ -25,11 +25,30 @@ pub var is_paused = false
 
 pub live photo = photos.of(@current)
 
-pub fn set_lamp(tier: Tier, lamp: Lamp) { @current.set_lamp(tier, lamp) }
+// This changes whenever the jar does, and is far cheaper to compare.
+pub live revision = (@current.hour, @edits)
+var edits = 0
 
-pub fn set_foil(foil: Foil) { @current.set_foil(foil) }
+// Puts another jar on the shelf in place of this one.
+pub fn put_up(jar: Jar, its_album: Album, starts_paused: Bool) {
+  (@current, @album, @is_paused) = (jar, its_album, starts_paused)
+  @edits += 1
+}
 
-pub fn bury(snack: Snack, patch: Patch) -> Bool { @current.bury(snack, patch) }
+pub fn set_lamp(tier: Tier, lamp: Lamp) {
+  @current.set_lamp(tier, lamp)
+  @edits += 1
+}
+
+pub fn set_foil(foil: Foil) {
+  @current.set_foil(foil)
+  @edits += 1
+}
+
+pub fn bury(snack: Snack, patch: Patch) -> Bool {
+  @edits += 1
+  @current.bury(snack, patch)
+}
 
 pub fn take_photo() { @album.add(photos.of(@current)) }
 

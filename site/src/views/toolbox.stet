@@ -62,7 +62,9 @@ pub view SnackTools() {
   <section>
     <h2>
       "Snacks"
-      <span class="hunger" role="status">if @is_hungry { "The jar is hungry. Bury some paper." }</span>
+      <span class="hunger" role="status">
+        if @is_hungry { "The jar is hungry. Bury some paper." }
+      </span>
     </h2>
     <div class="snacks">
       for snack in Snack.all {
