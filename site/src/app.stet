@@ -1,9 +1,11 @@
 // A Rainbow of Mud: a jar of pond mud to tend, whose microbes paint it in bands.
+import widgets/dialog
 import widgets/toasts
 import widgets/tooltips
 import ./state/lapse
 import ./state/saving
 import ./views/field_guide { FieldGuide }
+import ./views/keepsakes { Keepsakes }
 import ./views/lamps { LampSwitches }
 import ./views/magnifier { Magnifier }
 import ./views/project_card { ProjectCard }
@@ -21,6 +23,7 @@ view Page() {
       </p>
     </header>
     if saving.is_ready { <Bench/> }
+    <dialog.ConfirmDialog/>
     <tooltips.Tooltips/>
     <toasts.ToastList/>
   </main>
@@ -37,9 +40,12 @@ view Bench() {
     <SnackTools/>
     <ProjectCard/>
   </div>
-  <div class="notes panels" inert={lapse.is_open}>
-    <Magnifier/>
-    <FieldGuide/>
-    <SulfurLedger/>
+  <div class="notes panels">
+    <div class="panels" inert={lapse.is_open}>
+      <Magnifier/>
+      <FieldGuide/>
+      <SulfurLedger/>
+    </div>
+    <Keepsakes/>
   </div>
 }

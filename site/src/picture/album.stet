@@ -20,6 +20,14 @@ pub fn Album.new(take first: Photo) -> Album {
 
 pub fn Album.newest(self) -> read Photo { @frames[@frames.size - 1].photo }
 
+// Up to `count` photos, evenly spaced from the first to the newest.
+pub fn Album.highlights(self, count: Int) -> List<Photo> {
+  require count >= 2
+
+  if @frames.size <= count { return @frames.map(frame => frame.photo) }
+  List.filled_by(count, i => @frames[i * (@frames.size - 1) / (count - 1)].photo)
+}
+
 // Adds a photo, unless it's no later than the newest. A full album drops the photo round which the
 // least happened, so that the time-lapse hurries through quiet weeks and lingers on busy days.
 pub fn Album.add(edit self, take photo: Photo) {

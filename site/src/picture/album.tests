@@ -20,3 +20,10 @@ test "a full album keeps its ends and its busy spell, and thins out the quiet on
   expect kept.size == 120 and kept[0] == 0 and kept[119] == 400
   for hour in 150..=200 { expect kept.has(hour) }
 }
+
+test "the highlights run from the first photo to the newest" {
+  var album = Album(gray_photo(0, 0))
+  expect album.highlights(5).map(photo => photo.hour) == [0]
+  for hour in 1..=20 { album.add(gray_photo(hour, 0)) }
+  expect album.highlights(5).map(photo => photo.hour) == [0, 5, 10, 15, 20]
+}

@@ -90,3 +90,9 @@ pub fn undo_foil() {
   var foil: Foil = copy shelf.current.lighting.foil
   if @foil_history.undo(edit foil) { shelf.set_foil(foil) }
 }
+
+// For a new jar, on which the old one's foil mustn't come back.
+pub fn forget_foil() {
+  @stroke = none
+  @foil_history.clear()
+}

@@ -18,7 +18,7 @@ const max_hours_a_frame = 6.0
 
 const hours_between_photos = 6
 
-pub var current = Jar(u32(Random.below(1_000_000_000)))
+pub var current = random_jar()
 pub var album = Album(photos.of(@current))
 pub var speed = Speed.steady
 pub var is_paused = false
@@ -33,6 +33,13 @@ var edits = 0
 pub fn put_up(jar: Jar, its_album: Album, starts_paused: Bool) {
   (@current, @album, @is_paused) = (jar, its_album, starts_paused)
   @edits += 1
+}
+
+fn random_jar() -> Jar { Jar(u32(Random.below(1_000_000_000))) }
+
+pub fn fill_new_jar() {
+  jar = random_jar()
+  put_up(jar, Album(photos.of(jar)), false)
 }
 
 pub fn set_lamp(tier: Tier, lamp: Lamp) {

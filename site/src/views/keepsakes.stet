@@ -1,0 +1,57 @@
+// Saving pictures of the jar, and starting another.
+import icons { Icon }
+import widgets/dialog
+import widgets/toasts
+import ../picture/photo { Photo }
+import ../picture/prints
+import ../state/hands
+import ../state/lapse
+import ../state/shelf
+
+const filmstrip_size = 5
+
+pub view Keepsakes() {
+  <section>
+    <h2>"Keep"</h2>
+    <div class="buttons">
+      <button on.click={await download([copy lapse.shown], "mud-day-{lapse.shown.day()}.png")}>
+        <Icon name={icons.camera}/>"Save picture"
+      </button>
+      <button on.click={await download_filmstrip()}>
+        <Icon name={icons.images}/>"Save filmstrip"
+      </button>
+      <button class="ghost" on.click={await start_again()}>
+        <Icon name={icons.rotate_ccw}/>"New jar"
+      </button>
+    </div>
+  </section>
+}
+
+fn download_filmstrip() {
+  shelf.take_photo()
+  await download(shelf.album.highlights(filmstrip_size), "mud-filmstrip.png")
+}
+
+fn download(photos: List<Photo>, name: Text) {
+  if await prints.print(shelf.current, photos, name) is some(file) {
+    Files.download(file)
+  } else {
+    toasts.show("This browser couldn't make the picture.", kind: :error)
+  }
+}
+
+fn start_again() {
+  detail = "Its colonies, its foil and its time-lapse will be gone."
+  if not await dialog.confirm(
+    "Tip this jar back in the pond?",
+    detail: detail,
+    accept: "Fill a new jar",
+    is_destructive: true,
+  ) {
+    return
+  }
+
+  lapse.close()
+  hands.forget_foil()
+  shelf.fill_new_jar()
+}

@@ -1,0 +1,41 @@
+import test_tabs { BrowserTab, becomes_true, css }
+import ../page_helpers { click_patch, grow_for, hue_at, open_paused }
+
+with test_tabs
+
+// The name and the width of each picture that has been saved. A PNG has its width at byte 16.
+fn saved_pictures(tab: BrowserTab) -> List<(Text, Int)> {
+  tab.downloads().map(file => (file.name, Int(file.body.be32(16) else 0)))
+}
+
+test "a picture is of the moment that's showing, and a filmstrip is of five" {
+  set_time_limit(2m)
+  tab = open_paused()
+  grow_for(tab, 2)
+  tab.click("Save filmstrip")
+  expect becomes_true(5s, () => tab.downloads().size == 1)
+  tab.click("Time-lapse")
+  tab.type("Moment", "4")
+  tab.click("Save picture")
+  expect becomes_true(5s, () => tab.downloads().size == 2)
+  expect saved_pictures(tab) == [("mud-filmstrip.png", 2552), ("mud-day-1.png", 536)]
+}
+
+test "a new jar has to be confirmed, and keeps nothing of the old one" {
+  set_time_limit(2m)
+  tab = open_paused()
+  grow_for(tab, 2)
+  click_patch(tab, 20, 50)
+  tab.click("All lamps: Red")
+  tab.click("New jar")
+  tab.press("escape")
+  expect tab.texts(css(".day")) == ["Day 2"] and hue_at(tab, 20, 50) == :silver
+
+  tab.click("Time-lapse")
+  tab.click("New jar")
+  tab.click("Fill a new jar")
+  expect tab.texts(css(".day")) == ["Day 0"] and hue_at(tab, 20, 50) == :mud
+  expect tab.is_disabled("Undo") and tab.is_visible("Lamp 1: Daylight") and tab.is_visible("Pause")
+  tab.click("Time-lapse")
+  expect tab.attribute("Moment", "max") == "0"
+}
