@@ -2,9 +2,11 @@
 import widgets/dialog
 import widgets/toasts
 import widgets/tooltips
+import ./state/commands
 import ./state/lapse
 import ./state/saving
 import ./views/field_guide { FieldGuide }
+import ./views/help { Help }
 import ./views/keepsakes { Keepsakes }
 import ./views/lamps { LampSwitches }
 import ./views/magnifier { Magnifier }
@@ -15,14 +17,16 @@ import ./views/time_bar { TimeBar }
 import ./views/toolbox { FoilTools, SnackTools }
 
 view Page() {
-  <main class="bench dark">
+  <main class="bench dark" on.keydown={commands.press(event)}>
     <header class="title">
       <h1>"A Rainbow of Mud"</h1>
       <p>
         "Pond mud, shredded paper and a little egg. Stand it in the light, and its microbes will paint it."
+        " "<button class="link" on.click={commands.show_help(true)}>"How it works"</button>
       </p>
     </header>
     if saving.is_ready { <Bench/> }
+    if commands.shows_help { <Help/> }
     <dialog.ConfirmDialog/>
     <tooltips.Tooltips/>
     <toasts.ToastList/>

@@ -71,6 +71,23 @@ pub fn tap(patch: Patch) {
   }
 }
 
+// The keyboard draws as a pointer of its own, with a number that no real one has.
+const keyboard = -2
+
+// Uses the tool once, where the magnifier is.
+pub fn use_tool() {
+  press(keyboard, @aim)
+  release(keyboard)
+  tap(@aim)
+}
+
+// Moves the magnifier by one patch, and perhaps the brush with it.
+pub fn nudge(right: Int, down: Int, is_brushing: Bool) {
+  if is_brushing { press(keyboard, @aim) }
+  move_to(keyboard, grid.nearest_patch(@aim.column() + right, @aim.row() + down))
+  release(keyboard)
+}
+
 fn end_stroke() {
   ended = @stroke.take() else return
   if ended.foil_before != shelf.current.lighting.foil { @foil_history.record(ended.foil_before) }

@@ -8,6 +8,7 @@
 canvas {
   display: block;
   width: var(--jar-width);
+  border-radius: 12px;
   cursor: crosshair;
 }
 
@@ -30,6 +31,7 @@ svg {
 }
 
 .pinned,
+.jar:has(:focus-visible) .reach,
 .jar:hover .reach { opacity: 1 }
 
 .outline {

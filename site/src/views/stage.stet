@@ -6,6 +6,7 @@ import ../picture/painter { Painter }
 import ../picture/tracing
 import ../rules/grid { Patch }
 import ../rules/light { Foil }
+import ../state/commands
 import ../state/hands
 import ../state/lapse
 import ../state/project
@@ -48,13 +49,15 @@ view JarCanvas() {
     width={glass.width * @sharpness}
     height={glass.height * @sharpness}
     class.brushing={hands.tool is :wrap | :peel and not lapse.is_open}
-    role="img"
+    role="application"
+    tabindex="0"
     aria-label="The jar"
     on.mount={@artist = Painter.for_jar(element, shelf.current)}
     on.pointerdown={if event.button == 0 { hands.press(event.id, patch_of(event)) }}
     on.pointermove={hands.move_to(event.id, patch_of(event))}
     on.pointerup={hands.release(event.id)}
     on.pointercancel={hands.release(event.id)}
+    on.keydown={commands.press_on_jar(event)}
     on.click={hands.tap(patch_of(event))}
   ></canvas>
 }

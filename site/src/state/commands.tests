@@ -1,0 +1,55 @@
+import test_tabs { css, role }
+import ../page_helpers { hue_at, open_paused, point_at_patch }
+
+with test_tabs
+
+test "the jar can be wrapped and fed with the keyboard alone" {
+  tab = open_paused()
+  tab.focus(css("canvas"))
+  for _ in 0..5 { tab.press("down") }
+  expect tab.texts(css(".depth")) == ["15.0 cm down"] and tab.is_disabled("Peel all")
+  tab.press("enter")
+  for _ in 0..8 { tab.press("shift+right") }
+  expect hue_at(tab, 27, 50) == :silver and hue_at(tab, 36, 50) == :silver
+
+  tab.click("Egg yolk")
+  tab.focus(css("canvas"))
+  tab.press("shift+up")
+  before = tab.texts(css(".total"))
+  tab.key_down("space")
+  after_one = tab.texts(css(".total"))
+  tab.key_repeat("space")
+  tab.key_up("space")
+  expect after_one != before and tab.texts(css(".total")) == after_one
+}
+
+test "undo in the middle of a stroke takes back that stroke and ends it" {
+  tab = open_paused()
+  point_at_patch(tab, 10, 50)
+  tab.pointer_down()
+  point_at_patch(tab, 20, 50)
+  tab.press("control+z")
+  point_at_patch(tab, 30, 50)
+  tab.pointer_up()
+  expect tab.is_disabled("Peel all") and tab.is_disabled("Undo")
+}
+
+test "each shortcut does what the help says" {
+  tab = open_paused()
+  for (key, tool) in [("l", "Look"), ("e", "Peel"), ("w", "Wrap")] {
+    tab.press(key)
+    expect tab.attribute(tool, "aria-pressed") == "true"
+  }
+
+  tab.press("k")
+  expect tab.is_checked("Peek")
+  tab.press("t")
+  expect tab.is_visible("Back to the jar")
+  tab.press("escape")
+  tab.press("p")
+  expect tab.is_visible("Pause")
+  tab.press("?")
+  expect tab.is_visible(role(:dialog, "How it works"))
+  tab.click("Close")
+  expect not tab.is_visible(role(:dialog, "How it works"))
+}
