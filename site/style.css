@@ -8,11 +8,12 @@
   --radius: 8px;
 
   /* The jar is as large as will fit above the time bar. */
-  --jar-width: clamp(220px, (100dvh - 100px) * 0.59, 600px);
+  --jar-width: clamp(280px, min((100dvh - 96px) * 0.59, 100vw - 820px), 600px);
   --side-width: 64px;
 }
 
 body {
+  color-scheme: dark;
   background: radial-gradient(ellipse 45% 70% at 50% 45%, #2b2a25, #131210) #131210 fixed;
 }
 
@@ -22,7 +23,7 @@ body {
   grid-template:
     "title middle notes" auto
     "tools middle notes" 1fr
-    / minmax(260px, 330px) auto minmax(280px, 350px);
+    / minmax(290px, 340px) auto minmax(290px, 350px);
   justify-content: space-evenly;
   gap: 1rem 1.5rem;
   min-height: 100dvh;
@@ -33,7 +34,15 @@ body {
 .title { grid-area: title }
 .tools { grid-area: tools }
 .notes { grid-area: notes }
-.middle { grid-area: middle; align-self: start }
+
+/* The jar stays in sight while the panels scroll. */
+.middle {
+  grid-area: middle;
+  align-self: start;
+  position: sticky;
+  top: 1rem;
+  width: calc(var(--jar-width) + 2 * var(--side-width));
+}
 
 .title h1 {
   margin: 0 0 0.3rem;
@@ -53,7 +62,7 @@ body {
 .panels {
   display: flex;
   flex-direction: column;
-  gap: 1.1rem;
+  gap: clamp(0.6rem, 2.2dvh - 0.3rem, 1.6rem);
 }
 
 .panels h2 {
@@ -95,4 +104,47 @@ body {
 [inert] {
   opacity: 0.25;
   transition: opacity 0.3s;
+}
+
+@media (width >= 1700px) and (height >= 950px) {
+  :root { --font-size: 16px }
+
+  .bench { grid-template-columns: 400px auto 400px }
+}
+
+/* On a tablet, both sets of panels are beside the jar. */
+@media (width < 1140px) {
+  :root { --jar-width: clamp(200px, min((100dvh - 96px) * 0.59, 100vw - 500px), 600px) }
+
+  .bench {
+    grid-template:
+      "middle title" auto
+      "middle tools" auto
+      "middle notes" 1fr
+      / auto minmax(290px, 380px);
+  }
+}
+
+/* On a phone, everything is in one column, with the tools just under the jar. */
+@media (width < 720px) {
+  :root {
+    --side-width: 56px;
+    --jar-width: min(100vw - 2 * var(--side-width) - 16px, 380px);
+  }
+
+  .bench {
+    grid-template: "title" "middle" "tools" "notes" 1fr / minmax(0, 30rem);
+    padding: 0.75rem 8px 2rem;
+  }
+
+  .title,
+  .tools,
+  .notes { padding-inline: 0.4rem }
+
+  .title h1 { font-size: 1.6rem }
+
+  .middle {
+    position: static;
+    justify-self: center;
+  }
 }

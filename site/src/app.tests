@@ -1,4 +1,5 @@
 import test_tabs { css, open_tab, wait }
+import ./page_helpers { open_paused }
 
 with test_tabs
 
@@ -17,4 +18,20 @@ test "a day passes each second, unless the jar is paused or its speed is changed
   tab.click("Slow")
   wait(4s)
   expect tab.texts(css(".day")) == ["Day 7"]
+}
+
+test "the page fits a phone, a tablet and a small laptop" {
+  set_time_limit(2m)
+  tab = open_paused()
+  tab.click("Initial")
+  for (width, height) in [(360, 740), (730, 1000), (1140, 640)] {
+    tab.resize(width, height)
+    expect not tab.overflows_horizontally(css("html"))
+    expect not tab.overflows_horizontally(css(".time-bar"))
+  }
+}
+
+test "pressing things at random breaks nothing" {
+  set_time_limit(3m)
+  open_paused().run_random_steps(60)
 }

@@ -6,3 +6,9 @@
 h2 { outline: none }
 p, ul { margin-block: 0.6rem }
 button { margin-top: 1rem }
+
+.help :global(dl.shortcuts) {
+  display: block;
+  columns: 15rem;
+  column-gap: 2rem;
+}

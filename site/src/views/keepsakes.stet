@@ -20,7 +20,7 @@ pub view Keepsakes() {
       <button on.click={await download_filmstrip()}>
         <Icon name={icons.images}/>"Save filmstrip"
       </button>
-      <button class="ghost" on.click={await start_again()}>
+      <button on.click={await start_again()}>
         <Icon name={icons.rotate_ccw}/>"New jar"
       </button>
     </div>

@@ -53,9 +53,9 @@
 
 .color {
   position: absolute;
-  top: calc(50% + 20px);
-  left: 12px;
-  font-size: 0.72rem;
+  top: calc(50% + 22px);
+  left: 11px;
+  font-size: 0.66rem;
   color: var(--foreground);
   text-shadow: 0 1px 3px #000;
 }

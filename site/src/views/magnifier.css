@@ -41,7 +41,10 @@ dl {
   font-size: 0.9rem;
 }
 
-dt { color: var(--muted-foreground) }
+dt {
+  font-size: inherit;
+  color: var(--muted-foreground);
+}
 
 dd {
   margin: 0;

@@ -1,10 +1,11 @@
 .time-bar {
   display: flex;
-  flex-wrap: wrap;
+  container-type: inline-size;
   align-items: center;
   justify-content: center;
-  gap: 0.5rem;
-  padding: 0.6rem 0.8rem;
+  gap: 0.35rem;
+  padding: 0.6rem;
+  white-space: nowrap;
   border-top: 5px solid #6b4f36;
   border-radius: 4px 4px 12px 12px;
   background: linear-gradient(#3b2c20, #251c15);
@@ -24,3 +25,18 @@ input {
 }
 
 .primary { margin-left: auto }
+
+/* A narrow bar still fits on one line. */
+@container (width < 440px) {
+  .day {
+    min-width: 3.4rem;
+    font-size: 1rem;
+  }
+
+  button:not(.icon) {
+    padding-inline: 0.4rem;
+    font-size: 0.8rem;
+  }
+
+  .primary :global(svg) { display: none }
+}
