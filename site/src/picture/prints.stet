@@ -13,7 +13,10 @@ const caption_height = 56
 pub fn print(jar: Jar, photos: [Photo], name: Str) -> File? {
   easel = new_canvas(glass.width, glass.height)
   artist = try Painter.for_jar(easel, jar)
-  paper = new_canvas(photos.size * (glass.width + margin) + margin, margin + glass.height + caption_height)
+  paper = new_canvas(
+    photos.size * (glass.width + margin) + margin,
+    margin + glass.height + caption_height,
+  )
   pen = try paper.get_context("2d")
   pen.fill_style = "#1b1a17"
   pen.fill_rect(0, 0, paper.width, paper.height)

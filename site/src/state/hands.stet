@@ -14,6 +14,9 @@ pub type Tool = look | wrap | peel | bury(Snack)
 // changes.
 data Stroke { pointer: Int, last: Patch, is_covering: Bool, foil_before: Foil }
 
+// A snack can't be dug up again, so it's only buried if the pointer is let go where it was pressed.
+data SnackPress { pointer: Int, patch: Patch }
+
 pub var tool = Tool.wrap
 pub var brush = Brush.medium
 pub var is_peeking = false
@@ -22,6 +25,7 @@ pub var is_peeking = false
 pub var aim = patch_at(columns / 2, rows / 2)
 
 var stroke: Stroke? = none
+var snack_press: SnackPress? = none
 var foil_history = undo.History<Foil>.new(max_steps: 50)
 
 pub live can_undo = @foil_history.can_undo()
@@ -35,15 +39,15 @@ pub fn press(pointer: Int, patch: Patch) {
   end_stroke()
   if lapse.is_open { return }
   @aim = patch
-  if @tool is not :wrap | :peel { return }
-  @stroke = Stroke {
-    pointer,
-    last: patch,
-    is_covering: @tool == :wrap,
-    foil_before: shelf.current.lighting.foil,
+  match @tool {
+    :look => {}
+    :wrap | :peel => {
+      foil_before = copy shelf.current.lighting.foil
+      @stroke = Stroke { pointer, last: patch, is_covering: @tool == :wrap, foil_before }
+      move_to(pointer, patch)
+    }
+    :bury(_) => @snack_press = SnackPress { pointer, patch }
   }
-
-  move_to(pointer, patch)
 }
 
 pub fn move_to(pointer: Int, patch: Patch) {
@@ -60,13 +64,25 @@ pub fn move_to(pointer: Int, patch: Patch) {
 }
 
 pub fn release(pointer: Int) {
+  if @snack_press is some(begun) and begun.pointer == pointer and are_close(begun.patch, @aim) {
+    bury_at(begun.patch)
+  }
+
+  cancel(pointer)
+}
+
+// Ends a gesture without burying anything, as when a finger starts to scroll the page.
+pub fn cancel(pointer: Int) {
+  if @snack_press?.pointer == pointer { @snack_press = none }
   if @stroke?.pointer == pointer { end_stroke() }
 }
 
-// Buries the snack that's in hand, if there is one.
-pub fn tap(patch: Patch) {
-  if lapse.is_open { return }
-  if @tool is :bury(snack) and not shelf.bury(snack, patch) {
+fn are_close(a: Patch, b: Patch) -> Bool {
+  (a.column() - b.column()).abs() <= 3 and (a.row() - b.row()).abs() <= 3
+}
+
+fn bury_at(patch: Patch) {
+  if not lapse.is_open and @tool is :bury(snack) and not shelf.bury(snack, patch) {
     toasts.show("That's only water. Bury it in the mud below.")
   }
 }
@@ -78,12 +94,11 @@ const keyboard = -2
 pub fn use_tool() {
   press(keyboard, @aim)
   release(keyboard)
-  tap(@aim)
 }
 
 // Moves the magnifier by one patch, and perhaps the brush with it.
 pub fn nudge(right: Int, down: Int, is_brushing: Bool) {
-  if is_brushing { press(keyboard, @aim) }
+  if is_brushing and @tool is :wrap | :peel { press(keyboard, @aim) }
   move_to(keyboard, grid.nearest_patch(@aim.column() + right, @aim.row() + down))
   release(keyboard)
 }

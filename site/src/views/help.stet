@@ -12,10 +12,22 @@ pub view Help() {
       "lives on what someone else has left, at the depth that suits it."
     </p>
     <ul>
-      <li><strong>"You can't paint the mud. "</strong>"A colony grows only where the light and the chemistry support it, and spreads only to the patch next door, unless a bubble carries it."</li>
-      <li><strong>"Foil makes darkness. "</strong>"Teal, purple and green die back behind it. Deep down, that leaves black."</li>
-      <li><strong>"Nothing is lost for good. "</strong>"Crumbs of the old pond bed shelter spores of all six."</li>
-      <li><strong>"If something won't grow, "</strong>"point at the place. The list of microbes says what each one is missing there."</li>
+      <li>
+        <strong>"You can't paint the mud. "</strong>
+        "A colony grows only where the light and the chemistry support it, and spreads only to the patch next door, unless a bubble carries it."
+      </li>
+      <li>
+        <strong>"Foil makes darkness. "</strong>
+        "Teal, purple and green die back behind it. Deep down, that leaves black."
+      </li>
+      <li>
+        <strong>"Nothing is lost for good. "</strong>
+        "Crumbs of the old pond bed shelter spores of all six."
+      </li>
+      <li>
+        <strong>"If something won't grow, "</strong>
+        "point at the place. The list of microbes says what each one is missing there."
+      </li>
     </ul>
     <h3>"Keys"</h3>
     <p>

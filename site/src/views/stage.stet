@@ -56,9 +56,8 @@ view JarCanvas() {
     on.pointerdown={if event.button == 0 { hands.press(event.id, patch_of(event)) }}
     on.pointermove={hands.move_to(event.id, patch_of(event))}
     on.pointerup={hands.release(event.id)}
-    on.pointercancel={hands.release(event.id)}
+    on.pointercancel={hands.cancel(event.id)}
     on.keydown={commands.press_on_jar(event)}
-    on.click={hands.tap(patch_of(event))}
   ></canvas>
 }
 

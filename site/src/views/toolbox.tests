@@ -71,3 +71,16 @@ test "a snack is buried where the mud is pressed, but not in the water" {
   click_patch(tab, 20, 3)
   expect tab.is_visible("That's only water. Bury it in the mud below.")
 }
+
+test "a snack isn't buried if the press is dragged away or canceled" {
+  tab = open_paused()
+  tab.click("Egg yolk")
+  before = tab.texts(css(".total"))
+  drag_between(tab, (30, 50), (70, 50))
+  tab.finger_down(css("canvas"), 200.0, 400.0)
+  tab.cancel_touch()
+  expect tab.texts(css(".total")) == before
+  tab.finger_down(css("canvas"), 200.0, 400.0)
+  tab.finger_up()
+  expect tab.texts(css(".total")) != before
+}
