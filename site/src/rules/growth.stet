@@ -43,14 +43,19 @@ pub spec fn follows_rules(
   is_supported_here = is_supported(species, mud, light)
   has_room = Int(before) + rival_size(species, life, patch) < species.comfort(mud, light)
 
-  grows_only_if_supported = after <= before or is_supported_here
+  grows_only_if_supported = if after > before { is_supported_here }
   grows_if_it_can = if before > 0 and has_room { after > before }
   starves_if_unsupported = if before > 1 and not is_supported_here { after < before }
+  keeps_a_sheltered_spore = if before > 0 and mud.has_crumb { after > 0 }
   comes_from_a_neighbor = if before == 0 and after > 0 {
     any other in 0..patch_count { are_neighbors(patch, other) and culture[other] > 0 }
   }
 
-  grows_only_if_supported and grows_if_it_can and starves_if_unsupported and comes_from_a_neighbor
+  grows_only_if_supported
+    and grows_if_it_can
+    and starves_if_unsupported
+    and keeps_a_sheltered_spore
+    and comes_from_a_neighbor
 }
 
 fn next_size(species: Species, life: Life, mud: Mud, light: Light, patch: Patch, luck: Luck) -> u8 {

@@ -25,6 +25,8 @@ pub type Jar {
 }
   // Sulfur changes form, but only a snack changes its total.
   claim every method except [bury] { @sulfur() == (old self).sulfur() }
+  // The keeper can't plant or remove a colony. Only time changes them.
+  claim every method except [pass_hour, grow] { @life == (old self).life }
 
 pub Jar is Bytes
 
@@ -51,7 +53,6 @@ pub fn Jar.set_foil(edit self, take foil: Foil) { @lighting.foil = foil }
 pub fn Jar.bury(edit self, snack: Snack, patch: Patch) -> Bool {
   claim result == not old @terrain[patch].is_water
   claim @sulfur() == old @sulfur() + (if result { snack.sulfur } else { 0 })
-  claim @life == old @life
 
   if @terrain[patch].is_water { return false }
   for (right, down) in piece_offsets {
@@ -66,6 +67,8 @@ pub fn Jar.bury(edit self, snack: Snack, patch: Patch) -> Bool {
 
 pub fn Jar.pass_hour(edit self) {
   claim @hour == old @hour + 1
+
+  claim @lighting == old @lighting
 
   // Life never comes from nothing.
   claim every kind: Species {
