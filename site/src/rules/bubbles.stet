@@ -36,10 +36,9 @@ pub fn rise(
     moved = bubble.moved(terrain[bubble.patch()].is_water, roll) else continue
     (from, to) = (bubble.patch(), moved.patch())
 
-    // A bubble usually drags its mud along, but it leaves that behind before it enters the water.
-    if from != to and roll % 4 > 0 and not terrain[to].is_water {
-      swap(edit sediment, edit life, from, to)
-    }
+    // A bubble usually drags its mud along, but mud and water never change places.
+    is_in_mud = not terrain[from].is_water and not terrain[to].is_water
+    if from != to and roll % 4 > 0 and is_in_mud { swap(edit sediment, edit life, from, to) }
 
     still_rising.push(moved)
   }

@@ -3,6 +3,14 @@ import ./terrain
 fn life_of(size: u8) -> Life { List.filled(species_count, List.filled(patch_count, size)) }
 
 test "a bubble rises and bursts, and stirs the mud but not the water" (seed: u32) {
+  check_rising(seed)
+}
+
+test "a bubble that slips from the water into a bank takes no water with it" {
+  check_rising(4242123803)
+}
+
+fn check_rising(seed: u32) {
   ground = terrain.from_seed(1)
   var sediment: Sediment = List.filled_by(patch_count, patch => Mud { egg: patch })
   var life: Life = life_of(0)
