@@ -1,4 +1,4 @@
-import test_tabs { BrowserTab, becomes_true, css }
+import test_tabs { BrowserTab, css, wait }
 import ../page_helpers { click_patch, grow_for, hue_at, open_paused }
 
 with test_tabs
@@ -8,16 +8,22 @@ fn saved_pictures(tab: BrowserTab) -> List<(Text, Int)> {
   tab.downloads().map(file => (file.name, Int(file.body.be32(16) else 0)))
 }
 
+// The browser encodes a PNG in real time, which one long wait on the page's clock would skip past.
+// So this asks again and again, and the test's time limit ends it if no picture comes.
+fn wait_for_pictures(tab: BrowserTab, count: Int) {
+  while tab.downloads().size < count { wait(1ms) }
+}
+
 test "a picture is of the moment that's showing, and a filmstrip is of five" {
   set_time_limit(2m)
   tab = open_paused()
   grow_for(tab, 2)
   tab.click("Save filmstrip")
-  expect becomes_true(5s, () => tab.downloads().size == 1)
+  wait_for_pictures(tab, 1)
   tab.click("Time-lapse")
   tab.type("Moment", "4")
   tab.click("Save picture")
-  expect becomes_true(5s, () => tab.downloads().size == 2)
+  wait_for_pictures(tab, 2)
   expect saved_pictures(tab) == [("mud-filmstrip.png", 2552), ("mud-day-1.png", 536)]
 }
 
