@@ -11,6 +11,11 @@ pub fn without_paper(take jar: Jar) -> Jar {
   jar
 }
 
+pub fn with_bubble(take jar: Jar, bubble: Bubble) -> Jar {
+  jar.bubbles.push(bubble)
+  jar
+}
+
 // The species that lead most of a row, from the top, with no repeats.
 fn bands(jar: Jar) -> List<Species> {
   var found = List<Species>()

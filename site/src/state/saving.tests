@@ -32,6 +32,11 @@ test "hiding the tab saves at once" {
   expect tab.stored_file(storage_key) is not none
 }
 
+pub fn open_with_jar(jar: Jar) -> BrowserTab {
+  saved = Saved { jar, album: Album(photo.of(jar)), is_paused: true, project: :rainbow, letter: :a }
+  open_with_saved(bytes.encode(saved))
+}
+
 fn open_with_saved(contents: [u8]) -> BrowserTab {
   tab = open_paused()
   wait(5s)  // The page's own save has to be over first.
@@ -55,9 +60,7 @@ test "a full disk is reported" {
 }
 
 test "a hungry jar asks for paper until it has some" {
-  jar = without_paper(Jar(1))
-  saved = Saved { jar, album: Album(photo.of(jar)), is_paused: true, project: :rainbow, letter: :a }
-  tab = open_with_saved(bytes.encode(saved))
+  tab = open_with_jar(without_paper(Jar(1)))
   expect tab.is_visible("The jar is hungry. Bury some paper.")
   tab.click("Paper")
   click_patch(tab, 20, 70)

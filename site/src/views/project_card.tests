@@ -17,6 +17,7 @@ test "following the advice grows an initial" {
   tab.click("All lamps: Amber")
   grow_for(tab, 14)
   expect status(tab)[1] == "Grown! Watch the time-lapse."
+  expect (status(tab)[0].replace("%", "").to_int() else 0) >= 85
   tab.click("Peel all")
   expect hue_at(tab, 15, 50) == :purple and hue_at(tab, 33, 50) == :black
 

@@ -17,6 +17,11 @@ test "sulfur changes form, and only an egg changes its total" {
   (first_total, first_forms) = (total(tab), forms(tab))
   expect first_forms.sum() == first_total and first_forms[2..4] == [0, 0]
 
+  // Worked out from how a jar is filled. Each patch of egg has 1,000 units of it and 900 of
+  // sulfide.
+  expect first_forms[0] == 1_845_180 + first_forms[4] / 1000 * 900
+  expect 852_390 <= first_forms[1] <= 853_200
+
   for snack in ["Paper", "Iron nail", "Oxygen tablet"] {
     tab.click(snack)
     click_patch(tab, 20, 50)
