@@ -55,7 +55,9 @@ pub fn Jar.bury(edit self, snack: Snack, patch: Patch) -> Bool {
   claim @sulfur() == old @sulfur() + (if result { snack.sulfur } else { 0 })
 
   if @terrain[patch].is_water { return false }
-  for (right, down) in piece_offsets {
+  for buried, (right, down) in piece_offsets {
+    invariant @sulfur() == old @sulfur() + buried * (snack.sulfur / piece_count)
+
     // Pieces that would land outside the glass pile up against it.
     snack.add_piece(edit @sediment[grid.nearest_patch(patch.column() + right, patch.row() + down)])
   }
