@@ -4,7 +4,7 @@ import ./bubbles { Bubble }
 import ./filling
 import ./grid { Patch, patch_count }
 import ./growth { Life, follows_rules }
-import ./light { Foil, Lamp, Lighting, Tier }
+import ./light { Foil, Lamp, Lighting, Tier, tier_count }
 import ./luck
 import ./mud { Mud, Sediment }
 import ./seepage
@@ -27,6 +27,8 @@ pub type Jar {
   claim every method except [bury] { @sulfur() == (old self).sulfur() }
   // The keeper can't plant or remove a colony. Only time changes them.
   claim every method except [pass_hour, grow] { @life == (old self).life }
+  // Nothing turns water into mud, or one jar into another.
+  claim every method { @terrain == (old self).terrain and @seed == (old self).seed }
 
 pub Jar is Bytes
 
@@ -45,24 +47,68 @@ pub fn Jar.colony(self, species: Species, patch: Patch) -> u8 { @life[Int(specie
 
 // What the keeper can do.
 
-pub fn Jar.set_lamp(edit self, tier: Tier, lamp: Lamp) { @lighting.lamps[tier] = lamp }
+pub fn Jar.set_lamp(edit self, tier: Tier, lamp: Lamp) {
+  claim every other in 0..tier_count {
+    @lighting.lamps[other] == if other == tier { lamp } else { old @lighting.lamps[other] }
+  }
 
-pub fn Jar.set_foil(edit self, take foil: Foil) { @lighting.foil = foil }
+  claim @lighting.foil == old @lighting.foil
+  claim identical(self, Jar { ..old self, lighting: @lighting })
+
+  @lighting.lamps[tier] = lamp
+}
+
+pub fn Jar.set_foil(edit self, take foil: Foil) {
+  claim @lighting.foil == old foil and @lighting.lamps == old @lighting.lamps
+  claim identical(self, Jar { ..old self, lighting: @lighting })
+
+  @lighting.foil = foil
+}
 
 // Returns false if the patch is water, where there's nothing to bury a snack in.
 pub fn Jar.bury(edit self, snack: Snack, patch: Patch) -> Bool {
   claim result == not old @terrain[patch].is_water
+  claim if not result { identical(self, old self) }
+  claim identical(self, Jar { ..old self, sediment: @sediment })
   claim @sulfur() == old @sulfur() + (if result { snack.sulfur } else { 0 })
+  claim if snack != :egg { @sulfur() == old @sulfur() }
+
+  // The whole snack goes in, and some of it just where it was put.
+  claim if result {
+    @sediment.sum(mud => snack.amount_in(mud))
+        == (old @sediment).sum(mud => snack.amount_in(mud)) + snack.amount()
+      and snack.amount_in(@sediment[patch]) > snack.amount_in(old @sediment[patch])
+  }
+
+  // It adds nothing else, takes nothing away, and lands within two patches of there.
+  claim every other in 0..patch_count {
+    snack.is_all_that_was_added(old @sediment[other], @sediment[other])
+      and (is_within_two(patch, other) or @sediment[other] == old @sediment[other])
+  }
 
   if @terrain[patch].is_water { return false }
   for buried, (right, down) in piece_offsets {
     invariant @sulfur() == old @sulfur() + buried * (snack.sulfur / piece_count)
+    invariant @sediment.sum(mud => snack.amount_in(mud))
+      == (old @sediment).sum(mud => snack.amount_in(mud)) + buried * (snack.amount() / piece_count)
+    invariant if buried > piece_count / 2 {
+      snack.amount_in(@sediment[patch]) > snack.amount_in(old @sediment[patch])
+    }
 
     // Pieces that would land outside the glass pile up against it.
-    snack.add_piece(edit @sediment[grid.nearest_patch(patch.column() + right, patch.row() + down)])
+    landing = grid.nearest_patch(patch.column() + right, patch.row() + down)
+
+    // The middle piece lands on the patch itself.
+    prove if buried == piece_count / 2 { landing == patch }
+
+    snack.add_piece(edit @sediment[landing])
   }
 
   true
+}
+
+spec fn is_within_two(a: Patch, b: Patch) -> Bool {
+  (a.column() - b.column()).abs() <= 2 and (a.row() - b.row()).abs() <= 2
 }
 
 // What happens by itself.

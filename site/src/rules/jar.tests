@@ -53,6 +53,15 @@ test "a snack in the corner keeps all of its sulfur, and one in the water is ref
   expect after_days(jar, 1).sediment.sum(Mud.sulfur) == before + 420_000
 }
 
+test "a snack is crumbled evenly over a round spot" {
+  var jar = Jar(1)
+  expect jar.bury(:nail, patch_at(20, 50))
+  for patch in 0..patch_count {
+    distance_squared = (Patch(patch).column() - 20).pow(2) + (Patch(patch).row() - 50).pow(2)
+    expect jar.sediment[patch].nail == if distance_squared <= 5 { 30_000 } else { 0 }
+  }
+}
+
 // These are the promises that the page makes about each snack.
 
 // The leader of each patch along a row, three weeks after a snack was buried in the middle of it.

@@ -19,8 +19,39 @@ pub const piece_offsets: [(Int, Int); piece_count] = [
   (-1, 2), (0, 2), (1, 2),
 ]
 
+// How many units a whole snack has.
+pub spec fn Snack.amount(self) -> Int {
+  match self {
+    :egg => 420_000
+    :paper => 2_100_000
+    :nail => 630_000
+    :tablet => 1_470_000
+  }
+}
+
+pub spec fn Snack.amount_in(self, mud: Mud) -> Int {
+  match self {
+    :egg => mud.egg
+    :paper => mud.paper
+    :nail => mud.nail
+    :tablet => mud.tablet
+  }
+}
+
+// Whether the mud is as it was, except that it may have more of this snack.
+pub spec fn Snack.is_all_that_was_added(self, before: Mud, after: Mud) -> Bool {
+  @amount_in(after) >= @amount_in(before) and match self {
+    :egg => after == Mud { ..before, egg: after.egg }
+    :paper => after == Mud { ..before, paper: after.paper }
+    :nail => after == Mud { ..before, nail: after.nail }
+    :tablet => after == Mud { ..before, tablet: after.tablet }
+  }
+}
+
 pub fn Snack.add_piece(self, edit mud: Mud) {
   claim mud.sulfur() == old mud.sulfur() + @sulfur / piece_count
+  claim @amount_in(mud) == @amount_in(old mud) + @amount() / piece_count
+  claim @is_all_that_was_added(old mud, mud)
 
   match self {
     :egg => mud.egg += @sulfur / piece_count
