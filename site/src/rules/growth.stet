@@ -21,7 +21,15 @@ pub fn grown(
   seed: u32,
 ) -> Culture {
   claim every patch in 0..patch_count {
-    follows_rules(species, life, sediment[patch], lighting.at(patch), patch, result[patch])
+    follows_rules(
+      species,
+      life,
+      sediment[patch],
+      lighting.at(patch),
+      patch,
+      luck.roll(seed, patch),
+      result[patch],
+    )
   }
 
   List.filled_by(patch_count, patch => {
@@ -29,22 +37,29 @@ pub fn grown(
   })
 }
 
-// Whether a colony may have the size `after` in an hour's time.
+// Whether a colony may have the size `after` in an hour's time, if this is the hour's roll there.
 pub spec fn follows_rules(
   species: Species,
   life: Life,
   mud: Mud,
   light: Light,
   patch: Patch,
+  roll: Luck,
   after: u8,
 ) -> Bool {
   culture = life[Int(species)]
   before = culture[patch]
   is_supported_here = is_supported(species, mud, light)
-  has_room = Int(before) + rival_size(species, life, patch) < species.comfort(mud, light)
+  room = Int(species.comfort(mud, light)) - taken_by_rival(species, life, patch)
 
   grows_only_if_supported = if after > before { is_supported_here }
-  grows_if_it_can = if before > 0 and has_room { after > before }
+  grows_only_into_room = if after > before { after <= room }
+  grows_if_it_can = if 0 < before < room { after > before }
+  shrinks_only_if_cramped = if after < before { room <= after }
+  spreads_if_it_can = if before == 0 and room > 0 {
+    (after > 0) == (roll < spreading_odds(culture, patch))
+  }
+
   starves_if_unsupported = if before > 1 and not is_supported_here { after < before }
   keeps_a_sheltered_spore = if before > 0 and mud.has_crumb { after > 0 }
   comes_from_a_neighbor = if before == 0 and after > 0 {
@@ -52,14 +67,44 @@ pub spec fn follows_rules(
   }
 
   grows_only_if_supported
+    and grows_only_into_room
     and grows_if_it_can
+    and shrinks_only_if_cramped
+    and spreads_if_it_can
     and starves_if_unsupported
     and keeps_a_sheltered_spore
     and comes_from_a_neighbor
 }
 
+spec fn taken_by_rival(species: Species, life: Life, patch: Patch) -> Int {
+  match species {
+    :purple => life[Int(Species.green)][patch]
+    :green => life[Int(Species.purple)][patch]
+    else => 0
+  }
+}
+
+// The chance that a species reaches an empty patch in an hour, out of luck.certain.
+spec fn spreading_odds(culture: Culture, patch: Patch) -> Int {
+  (column, row) = (patch.column(), patch.row())
+  beside = size_or_zero(culture, column - 1, row) + size_or_zero(culture, column + 1, row)
+  above_and_below = size_or_zero(culture, column, row - 1) + size_or_zero(culture, column, row + 1)
+  5 * (beside + above_and_below)
+}
+
+spec fn size_or_zero(culture: Culture, column: Int, row: Int) -> Int {
+  if 0 <= column < columns and 0 <= row < rows { culture[row * columns + column] } else { 0 }
+}
+
+// However small a colony is, it has a chance to spread across each of its edges.
+pub proof fn any_neighbor_may_spread(culture: Culture, patch: Patch, other: Patch) {
+  require are_neighbors(patch, other) and culture[other] > 0
+
+  claim spreading_odds(culture, patch) > 0
+}
+
 fn next_size(species: Species, life: Life, mud: Mud, light: Light, patch: Patch, luck: Luck) -> u8 {
-  claim follows_rules(species, life, mud, light, patch, result)
+  claim follows_rules(species, life, mud, light, patch, luck, result)
 
   culture = life[Int(species)]
   size = culture[patch]
@@ -89,6 +134,7 @@ fn rival_size(species: Species, life: Life, patch: Patch) -> u8 {
 
 // The total size of the colonies next door.
 fn crowd_around(culture: Culture, patch: Patch) -> Int {
+  claim result * 5 == spreading_odds(culture, patch)
   claim if result > 0 {
     any other in 0..patch_count { are_neighbors(patch, other) and culture[other] > 0 }
   }

@@ -35,6 +35,17 @@ test "a spore fills its patch, and spreads in all four directions" {
   expect size_at(life, :purple, patch_at(50, 80)) == 0
 }
 
+test "a bare patch is reached as often as its neighbors' sizes say" {
+  (size, expected) = each((u8(10), 58), (u8(100), 581), (u8(200), 1162), (u8(255), 1482))
+
+  // In stripes, 2,340 bare patches have a colony on each side, and 90 have one.
+  var life: Life = colonies([])
+  for patch in 0..patch_count by 2 { life[Int(Species.purple)][patch] = size }
+  later = after_hours(1, life)
+  reached = later[Int(Species.purple)].count(after => after > 0) - patch_count / 2
+  expect F64(reached - expected).abs() < 3.0 * F64(expected).sqrt()
+}
+
 test "perfect mud stays bare if no colony is there to spread" {
   expect after_hours(30, colonies([])) == colonies([])
 }

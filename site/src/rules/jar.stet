@@ -5,7 +5,7 @@ import ./filling
 import ./grid { Patch, patch_count }
 import ./growth { Life, follows_rules }
 import ./light { Foil, Lamp, Lighting, Tier, tier_count }
-import ./luck
+import ./luck { Luck }
 import ./mud { Mud, Sediment }
 import ./seepage
 import ./snack { Snack, piece_count, piece_offsets }
@@ -148,13 +148,21 @@ spec fn has_grown_by_the_rules(before: Jar, after: Life) -> Bool {
         before.sediment[patch],
         before.lighting.at(patch),
         patch,
+        before.roll_for(kind, patch),
         after[Int(kind)][patch],
       )
     }
   }
 }
 
+// Each hour, species and patch has a roll of its own, so a patch that's missed gets another chance.
+spec fn Jar.roll_for(self, kind: Species, patch: Patch) -> Luck {
+  luck.roll(luck.mix(luck.mix(luck.mix(@seed, @hour), 1), Int(kind)), patch)
+}
+
 fn Jar.grow(edit self, seed: u32) {
+  proved require seed == luck.mix(luck.mix(@seed, @hour), 1)
+
   claim has_grown_by_the_rules(old self, @life)
 
   // Whatever the lamps are, nothing that lives on light grows behind foil.

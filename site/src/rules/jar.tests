@@ -44,6 +44,17 @@ test "in the dark, only the microbes that need no light grow" {
   expect bands(after_days(jar, 14)) == [:rust, :cream, :black]
 }
 
+test "in a grown jar, hardly a patch that could support a microbe is still without it" {
+  set_time_limit(2m)
+  jar = after_days(Jar(each(1, 2, 3)), 30)
+  for kind in Species.all {
+    outlooks = List.filled_by(patch_count, patch => survey.outlook(jar, kind, patch))
+    unreached = outlooks.count(outlook => outlook == :unreached)
+    living = outlooks.count(outlook => outlook is :growing | :steady)
+    expect unreached * 20 < living
+  }
+}
+
 test "a snack in the corner keeps all of its sulfur, and one in the water is refused" {
   var jar = Jar(1)
   before = jar.sediment.sum(Mud.sulfur)
