@@ -1,8 +1,8 @@
 // Gas from rotting paper gathers into bubbles, which stir the mud as they rise through it.
 import ./grid { Column, Patch, are_neighbors, columns, patch_at, patch_count, rows }
-import ./growth { Life }
+import ./growth { Life, crumbs_have_spores }
 import ./luck { Luck }
-import ./mud { Mud, Sediment }
+import ./mud { Mud, Sediment, crumb_count }
 import ./species { Species, species_count }
 import ./terrain { Terrain }
 
@@ -27,6 +27,8 @@ pub fn rise(
   seed: u32,
 ) {
   claim sediment.sum(Mud.sulfur) == (old sediment).sum(Mud.sulfur)
+  claim crumb_count(sediment) == crumb_count(old sediment)
+  claim if crumbs_have_spores(old sediment, old life) { crumbs_have_spores(sediment, life) }
   claim every kind in 0..species_count { is_permutation(life[kind], old life[kind]) }
   claim if old bubbles.is_empty() { life == old life }
 

@@ -11,6 +11,14 @@ pub type Culture = List<u8> where it.size == patch_count
 // A culture for each species.
 pub type Life = List<Culture> where it.size == species_count
 
+pub spec fn crumbs_have_spores(sediment: Sediment, life: Life) -> Bool {
+  every patch in 0..patch_count {
+    every kind in 0..species_count {
+      if sediment[patch].has_crumb { life[kind][patch] > 0 }
+    }
+  }
+}
+
 // One species' culture an hour later. Every patch goes by its neighbors as they were, so nothing
 // spreads further than next door.
 pub fn grown(

@@ -3,10 +3,10 @@ import bytes { Bytes }
 import ./bubbles { Bubble }
 import ./filling
 import ./grid { Patch, patch_count }
-import ./growth { Life, follows_rules }
+import ./growth { Life, crumbs_have_spores, follows_rules }
 import ./light { Foil, Lamp, Lighting, Tier, tier_count }
 import ./luck { Luck }
-import ./mud { Mud, Sediment }
+import ./mud { Mud, Sediment, crumb_count, have_same_crumbs }
 import ./seepage
 import ./snack { Snack, piece_count, piece_offsets }
 import ./species { Species, species_count }
@@ -27,6 +27,9 @@ pub type Jar {
   claim every method except [bury] { @sulfur() == (old self).sulfur() }
   // The keeper can't plant or remove a colony. Only time changes them.
   claim every method except [pass_hour, grow] { @life == (old self).life }
+  // Nothing is lost for good. Every crumb has a spore of each species, and no crumb ever goes.
+  claim crumbs_have_spores(@sediment, @life)
+  claim every method { crumb_count(@sediment) == crumb_count((old self).sediment) }
   // Nothing turns water into mud, or one jar into another.
   claim every method { @terrain == (old self).terrain and @seed == (old self).seed }
 
@@ -40,6 +43,13 @@ pub fn Jar.new(seed: u32) -> Jar {
 }
 
 pub spec fn Jar.sulfur(self) -> Int { @sediment.sum(Mud.sulfur) }
+
+// The harm that crumbs are there to prevent.
+pub proof fn no_species_dies_out(jar: Jar, kind: Species) {
+  require crumb_count(jar.sediment) > 0
+
+  claim not jar.is_extinct(kind)
+}
 
 pub fn Jar.day(self) -> Size { @hour / hours_per_day }
 
@@ -179,6 +189,7 @@ fn Jar.grow(edit self, seed: u32) {
 
 fn feed_and_react(edit sediment: Sediment, life: Life, ground: Terrain, seed: u32) {
   claim sediment.sum(Mud.sulfur) == (old sediment).sum(Mud.sulfur)
+  claim have_same_crumbs(sediment, old sediment)
 
   for patch in 0..patch_count {
     roll = luck.roll(seed, patch)

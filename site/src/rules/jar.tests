@@ -44,6 +44,32 @@ test "in the dark, only the microbes that need no light grow" {
   expect bands(after_days(jar, 14)) == [:rust, :cream, :black]
 }
 
+test "a new jar has crumbs in the light of every lamp" (seed: u32) {
+  for tier in Jar(seed).sediment.chunks(patch_count / tier_count) {
+    expect tier.any(mud => mud.has_crumb)
+  }
+}
+
+test "colors that have died back to their spores return when the foil comes off" {
+  set_time_limit(2m)
+  var jar = after_days(Jar(1), 14)
+  jar.set_foil(List.filled(patch_count, true))
+  jar = after_days(jar, 10)
+  spores = jar.sediment.map(mud => if mud.has_crumb { u8(1) } else { 0 })
+  for kind in [Species.teal, :purple, :green] { expect jar.life[Int(kind)] == spores }
+
+  jar.set_foil(light.bare_glass())
+  expect bands(after_days(jar, 20)) == [:teal, :rust, :cream, :purple, :green, :black]
+}
+
+test "a saved jar is read back as it was, but not if a crumb has lost a spore" {
+  var jar = after_days(Jar(1), 3)
+  expect bytes.try_decode<Jar>(bytes.encode(jar)) == jar
+  crumb = jar.sediment.find_where(mud => mud.has_crumb) else panic("there's no crumb")
+  jar.life[Int(Species.green)][crumb] = 0
+  expect bytes.try_decode<Jar>(bytes.encode(jar)) is none
+}
+
 test "in a grown jar, hardly a patch that could support a microbe is still without it" {
   set_time_limit(2m)
   jar = after_days(Jar(each(1, 2, 3)), 30)

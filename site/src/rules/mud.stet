@@ -28,6 +28,13 @@ pub data Mud {
 // The mud in each patch of a jar.
 pub type Sediment = List<Mud> where it.size == patch_count
 
+pub spec fn crumb_count(sediment: Sediment) -> Int { sediment.count(mud => mud.has_crumb) }
+
+pub spec fn have_same_crumbs(a: Sediment, b: Sediment) -> Bool {
+  crumb_count(a) == crumb_count(b)
+    and every patch in 0..patch_count { a[patch].has_crumb == b[patch].has_crumb }
+}
+
 // The mud's own minerals keep about this much iron dissolved.
 pub const usual_iron = 120
 

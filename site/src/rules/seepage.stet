@@ -1,7 +1,7 @@
 // How dissolved things move through the jar.
 import ./grid { Patch, columns, patch_count, rows }
 import ./luck { Luck }
-import ./mud { Mud, Sediment }
+import ./mud { Mud, Sediment, have_same_crumbs }
 import ./terrain { Porosity, Terrain }
 
 // How much oxygen the air keeps in the top row of water.
@@ -19,6 +19,7 @@ type Sinking = Int where -200 <= it <= 200
 // An hour of seeping.
 pub fn seep(edit sediment: Sediment, terrain: Terrain, seed: u32) {
   claim sediment.sum(Mud.sulfur) == (old sediment).sum(Mud.sulfur)
+  claim have_same_crumbs(sediment, old sediment)
 
   for patch in 0..patch_count {
     if patch < columns { sediment[patch].oxygen = oxygen_in_air }
