@@ -18,6 +18,40 @@ pub fn Bubble.patch(self) -> Patch { patch_at(@column, @depth / steps_per_row) }
 
 pub const max_bubbles = 40
 
+// Whether the patch is mud that has a bubble in it or next door.
+pub spec fn is_in_reach(bubbles: [Bubble], terrain: Terrain, patch: Patch) -> Bool {
+  not terrain[patch].is_water and any bubble in bubbles {
+    bubble.patch() == patch or are_neighbors(bubble.patch(), patch)
+  }
+}
+
+// Two patches that change places. These are only listed in proofs.
+pub data Swap { from: Patch, to: Patch }
+
+// Whether these bubbles could make these swaps, each of which takes a bubble's mud next door.
+pub spec fn could_make(bubbles: [Bubble], terrain: Terrain, swaps: [Swap]) -> Bool {
+  swaps.size <= bubbles.size and every made in swaps {
+    are_neighbors(made.from, made.to)
+      and not terrain[made.from].is_water
+      and not terrain[made.to].is_water
+      and any bubble in bubbles { bubble.patch() == made.from }
+  }
+}
+
+// Where the contents of a patch were before these swaps.
+pub spec fn origin(swaps: [Swap], patch: Patch) -> Patch {
+  last = swaps.last() else return patch
+  before_last = if patch == last.from {
+    last.to
+  } else if patch == last.to {
+    last.from
+  } else {
+    patch
+  }
+
+  origin(swaps[..swaps.size - 1], before_last)
+}
+
 // Moves each bubble on by an hour. The ones that reach the surface burst.
 pub fn rise(
   edit bubbles: List<Bubble>,
@@ -30,17 +64,44 @@ pub fn rise(
   claim crumb_count(sediment) == crumb_count(old sediment)
   claim if crumbs_have_spores(old sediment, old life) { crumbs_have_spores(sediment, life) }
   claim every kind in 0..species_count { is_permutation(life[kind], old life[kind]) }
-  claim if old bubbles.is_empty() { life == old life }
 
+  // Mud only moves by swaps at the bubbles, and its colonies move with it.
+  claim any swaps: List<Swap> {
+    could_make(old bubbles, terrain, swaps) and every patch in 0..patch_count {
+      sediment[patch] == old sediment[origin(swaps, patch)] and every kind in 0..species_count {
+        life[kind][patch] == old life[kind][origin(swaps, patch)]
+      }
+    }
+  }
+
+  // Water is left alone, and so is mud that's far from every bubble.
+  claim every patch in 0..patch_count {
+    if not is_in_reach(old bubbles, terrain, patch) {
+      sediment[patch] == old sediment[patch]
+        and every kind in 0..species_count { life[kind][patch] == old life[kind][patch] }
+    }
+  }
+
+  spec var made = List<Swap>()
   var still_rising = List<Bubble>()
-  for bubble in bubbles {
+  for at, bubble in bubbles {
+    invariant made.size <= at and could_make(bubbles, terrain, made)
+    invariant every patch in 0..patch_count {
+      sediment[patch] == old sediment[origin(made, patch)] and every kind in 0..species_count {
+        life[kind][patch] == old life[kind][origin(made, patch)]
+      }
+    }
+
     roll = luck.roll(seed, bubble.seed)
     moved = bubble.moved(terrain[bubble.patch()].is_water, roll) else continue
     (from, to) = (bubble.patch(), moved.patch())
 
     // A bubble usually drags its mud along, but mud and water never change places.
     is_in_mud = not terrain[from].is_water and not terrain[to].is_water
-    if from != to and roll % 4 > 0 and is_in_mud { swap(edit sediment, edit life, from, to) }
+    if from != to and roll % 4 > 0 and is_in_mud {
+      swap(edit sediment, edit life, from, to)
+      spec made = made + [Swap { from, to }]
+    }
 
     still_rising.push(moved)
   }

@@ -3,19 +3,26 @@ import ./terrain
 fn life_of(size: u8) -> Life { List.filled(species_count, List.filled(patch_count, size)) }
 
 test "a bubble rises and bursts, and stirs the mud but not the water" (seed: u32) {
-  check_rising(seed)
+  check_rising([Bubble { column: 0, depth: 80 * steps_per_row, seed }])
 }
 
 test "a bubble that slips from the water into a bank takes no water with it" {
-  check_rising(4242123803)
+  check_rising([Bubble { column: 0, depth: 80 * steps_per_row, seed: 4242123803 }])
 }
 
-fn check_rising(seed: u32) {
+test "a crowd of bubbles from one patch all burst, and keep each colony with its mud" (seed: u32) {
+  check_rising(List.filled_by(max_bubbles, i => Bubble {
+    column: 53,
+    depth: 89 * steps_per_row,
+    seed: luck.mix(seed, i),
+  }))
+}
+
+fn check_rising(take rising: List<Bubble>) {
   ground = terrain.from_seed(1)
   var sediment: Sediment = List.filled_by(patch_count, patch => Mud { egg: patch })
   var life: Life = life_of(0)
   for patch in 0..patch_count { life[0][patch] = u8.wrap(patch) }
-  var rising: List<Bubble> = [Bubble { column: 0, depth: 80 * steps_per_row, seed }]
   for hour in 0..400 {
     rise(edit rising, edit sediment, edit life, ground, u32(hour))
   }

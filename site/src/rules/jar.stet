@@ -1,6 +1,6 @@
 // A whole jar. Other files can read it, but can only change it through these methods.
 import bytes { Bytes }
-import ./bubbles { Bubble }
+import ./bubbles { Bubble, Swap, could_make, is_in_reach, origin }
 import ./filling
 import ./grid { Patch, patch_count }
 import ./growth { Life, crumbs_have_spores, follows_rules }
@@ -133,11 +133,39 @@ pub fn Jar.pass_hour(edit self) {
     if old @is_extinct(kind) { @is_extinct(kind) }
   }
 
-  // Apart from what bubbles carry about, each colony changes by the rules of growth alone.
-  claim if old @bubbles.is_empty() { has_grown_by_the_rules(old self, @life) }
+  // Every colony follows the rules of growth where it stood, and then bubbles may swap its patch.
+  claim any swaps: List<Swap> {
+    could_make(old @bubbles, @terrain, swaps) and every patch in 0..patch_count {
+      source = origin(swaps, patch)
+      @sediment[patch].has_crumb == old @sediment[source].has_crumb
+        and has_grown_by_the_rules(old self, source, @life, patch)
+    }
+  }
+
+  // So wherever no bubble reaches, growth is all that changes the colonies.
+  claim every patch in 0..patch_count {
+    if not is_in_reach(old @bubbles, @terrain, patch) {
+      has_grown_by_the_rules(old self, patch, @life, patch)
+    }
+  }
+
+  // And nothing that lives on light gains behind foil, unless a bubble brings it.
+  claim every patch in 0..patch_count {
+    every kind in [Species.teal, Species.purple, Species.green] {
+      if @lighting.foil[patch] and not is_in_reach(old @bubbles, @terrain, patch) {
+        @colony(kind, patch) <= old @colony(kind, patch)
+      }
+    }
+  }
 
   seed = luck.mix(@seed, @hour)
   @grow(luck.mix(seed, 1))
+
+  // Growth revives nothing, so the bubbles have nothing to carry.
+  prove every kind: Species {
+    if old @is_extinct(kind) { @is_extinct(kind) }
+  }
+
   feed_and_react(edit @sediment, @life, @terrain, luck.mix(seed, 2))
   seepage.seep(edit @sediment, @terrain, luck.mix(seed, 3))
   bubbles.rise(edit @bubbles, edit @sediment, edit @life, @terrain, luck.mix(seed, 4))
@@ -149,19 +177,18 @@ spec fn Jar.is_extinct(self, kind: Species) -> Bool {
   every patch in 0..patch_count { @colony(kind, patch) == 0 }
 }
 
-spec fn has_grown_by_the_rules(before: Jar, after: Life) -> Bool {
+// Whether the colonies at `patch` are what an hour's growth makes of those that were at `source`.
+spec fn has_grown_by_the_rules(before: Jar, source: Patch, after: Life, patch: Patch) -> Bool {
   every kind: Species {
-    every patch in 0..patch_count {
-      follows_rules(
-        kind,
-        before.life,
-        before.sediment[patch],
-        before.lighting.at(patch),
-        patch,
-        before.roll_for(kind, patch),
-        after[Int(kind)][patch],
-      )
-    }
+    follows_rules(
+      kind,
+      before.life,
+      before.sediment[source],
+      before.lighting.at(source),
+      source,
+      before.roll_for(kind, source),
+      after[Int(kind)][patch],
+    )
   }
 }
 
@@ -173,7 +200,7 @@ spec fn Jar.roll_for(self, kind: Species, patch: Patch) -> Luck {
 fn Jar.grow(edit self, seed: u32) {
   proved require seed == luck.mix(luck.mix(@seed, @hour), 1)
 
-  claim has_grown_by_the_rules(old self, @life)
+  claim every patch in 0..patch_count { has_grown_by_the_rules(old self, patch, @life, patch) }
 
   // Whatever the lamps are, nothing that lives on light grows behind foil.
   claim every patch in 0..patch_count {

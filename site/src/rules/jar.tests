@@ -130,6 +130,20 @@ test "a tablet grows rust ringed with cream" {
   expect leaders[..rust].has(:cream) and leaders[27..].has(:cream)
 }
 
+test "a jar's bubbles carry crumbs about, and a jar with none keeps them in place" {
+  still = without_paper(Jar(1))
+  var stirred = copy still
+  for column in 0..columns by 2 {
+    stirred = with_bubble(stirred, Bubble { column, depth: 300, seed: u32(column) })
+  }
+
+  expect crumbs(after_days(still, 10)) == crumbs(still)
+  later = after_days(stirred, 10)
+  expect crumbs(later) != crumbs(still) and later.bubbles.is_empty()
+}
+
+fn crumbs(jar: Jar) -> List<Bool> { jar.sediment.map(mud => mud.has_crumb) }
+
 test "paper sends up bubbles" {
   set_time_limit(2m)
   var jar = after_days(Jar(1), 14)
