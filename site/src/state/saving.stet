@@ -1,5 +1,6 @@
 // Keeps the jar in the browser between visits. No time passes for it while the page is closed.
 import bytes { Bytes }
+import codec
 import widgets/toasts
 import ../picture/album { Album }
 import ../rules/jar { Jar }
@@ -9,10 +10,23 @@ import ./shelf
 
 pub const storage_key = "jar"
 
+// A browser drops a file that's still being written when its page goes, but it stores text at once.
+// So a page that's going leaves any unsaved jar as text, which is called its parting copy.
+pub const parting_key = "jar.parting"
+
 // A jar with its album is about two megabytes, so it isn't saved at every change.
 const save_delay = 4s
 
-pub data Saved { jar: Jar, album: Album, is_paused: Bool, project: Project, letter: Letter }
+// Of two saves, the one with the larger `stamp` has the later change.
+pub data Saved {
+  jar: Jar,
+  album: Album,
+  is_paused: Bool,
+  project: Project,
+  letter: Letter,
+  stamp: Int = 0,
+}
+
 pub Saved is Bytes
 
 // The page waits for this, so that nobody starts on a jar that's about to be replaced.
@@ -22,10 +36,17 @@ var is_allowed = false
 var has_changes = false
 var has_warned = false
 
+// The stamps of the latest change, and of the latest that's known to be stored in either way.
+var stamp = 0
+var stored_stamp = 0
+
 task restore {
   match await Storage.get_file(storage_key) {
     :found(file) => await restore_from(file)
-    :missing => @is_allowed = true
+    :missing => {
+      _ = put_up_newest(none)
+      @is_allowed = true
+    }
     // There may be a jar there all the same, and this one mustn't take its place.
     :failed(_) => warn()
   }
@@ -35,21 +56,38 @@ task restore {
 
 fn restore_from(file: File) {
   contents = await Files.read_bytes(file) else return warn()
-  if bytes.try_decode<Saved>(contents) is some(saved) {
-    shelf.put_up(saved.jar, saved.album, saved.is_paused)
-    project.choose(saved.project)
-    project.choose_letter(saved.letter)
-    @is_allowed = true
-  } else {
+  filed = bytes.try_decode<Saved>(contents)
+  if not put_up_newest(filed) {
     toasts.show("Your saved jar couldn't be read, so here is a new one.", kind: :warning)
-    @is_allowed = await Storage.set_file("{storage_key}.unread", file)
   }
+
+  @is_allowed = filed is not none or await Storage.set_file("{storage_key}.unread", file)
+}
+
+// Returns false if there's neither a jar from the file nor a parting copy.
+fn put_up_newest(filed: Saved?) -> Bool {
+  saved = newer_parting_copy(filed?.stamp) else filed else return false
+  shelf.put_up(saved.jar, saved.album, saved.is_paused)
+  project.choose(saved.project)
+  project.choose_letter(saved.letter)
+  @stamp = saved.stamp
+  true
+}
+
+// The parting copy, if there's one that can be read and the file doesn't have all that it has.
+fn newer_parting_copy(filed_stamp: Int?) -> Saved? {
+  text = try Storage.get(:local, parting_key)
+  parting = try bytes.try_decode<Saved>(try codec.from_base64(text))
+  if filed_stamp is some(filed) and filed >= parting.stamp { return none }
+  parting
 }
 
 task notice_changes {
   run while @is_ready
   restart on shelf.revision, shelf.is_paused, project.chosen, project.letter
 
+  // The time puts two tabs' changes in order. A stamp rises even if the clock is set back.
+  @stamp = max(Clock.now().ms(), @stamp + 1)
   @has_changes = true
 }
 
@@ -58,26 +96,43 @@ task save_changes {
 
   loop {
     await until @has_changes
-    await race(
-      () => await sleep(save_delay),
-      () => await Window.wait_for(["visibilitychange", "pagehide"]),
-    )
+    await race(() => await sleep(save_delay), () => await page_may_go())
     @has_changes = false
     await save()
   }
 }
 
-fn save() {
-  saved = Saved {
+// This has a task of its own, since the page may go while the file is being written.
+task leave_parting_copy {
+  run while @is_allowed
+
+  loop {
+    await page_may_go()
+    if @stored_stamp == @stamp { continue }
+    if Storage.set(:local, parting_key, codec.base64(snapshot())) { @stored_stamp = @stamp }
+  }
+}
+
+// A hidden page may be closed with no further warning.
+fn page_may_go() { await Window.wait_for(["visibilitychange", "pagehide"]) }
+
+fn snapshot() -> List<u8> {
+  bytes.encode(Saved {
     jar: shelf.current,
     album: shelf.album,
     is_paused: shelf.is_paused,
     project: project.chosen,
     letter: project.letter,
-  }
+    stamp: @stamp,
+  })
+}
 
-  file = Files.from_bytes(storage_key, "application/octet-stream", bytes.encode(saved))
-  if not await Storage.set_file(storage_key, file) { warn() }
+fn save() {
+  filed_stamp = copy @stamp
+  file = Files.from_bytes(storage_key, "application/octet-stream", snapshot())
+  if not await Storage.set_file(storage_key, file) { return warn() }
+  @stored_stamp = max(@stored_stamp, filed_stamp)
+  if newer_parting_copy(filed_stamp) is none { _ = Storage.set(:local, parting_key, none) }
 }
 
 fn warn() {

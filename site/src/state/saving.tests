@@ -1,7 +1,8 @@
-import test_tabs { BrowserTab, css, wait }
+import test_tabs { BrowserTab, css, open_tab, wait }
 import ../page_helpers { click_patch, grow_for, hue_at, open_paused, wait_until_ready }
-import ../picture/photo
-import ../rules/jar { without_paper }
+import ../picture/album { max_photos }
+import ../picture/photo { Photo }
+import ../rules/jar { after_days, without_paper }
 
 with test_tabs
 
@@ -16,12 +17,108 @@ test "the jar, its foil, its lamps, its album and its project are there after a 
   figures = tab.texts(css(".day, .forms dd, .lamp, .share"))
   wait(5s)
 
-  tab.reload()
-  wait_until_ready(tab)
+  reload(tab)
   expect tab.texts(css(".day, .forms dd, .lamp, .share")) == figures
   expect tab.is_visible("Resume") and tab.value("Letter") == "q" and hue_at(tab, 20, 50) == :silver
   tab.click("Time-lapse")
   expect tab.texts(css(".day")) == ["Day 0"]
+}
+
+test "an egg that's buried just before a reload is still there" {
+  tab = open_paused()
+  wait(5s)
+  before = tab.texts(css(".total"))
+  tab.click("Egg yolk")
+  click_patch(tab, 20, 50)
+  with_egg = tab.texts(css(".total"))
+  wait(1s)
+  reload(tab)
+  expect with_egg != before and tab.texts(css(".total")) == with_egg
+}
+
+test "a first visit's jar is there after the tab is closed at once" {
+  tab = open_paused()
+  tab.click("Wrap all")
+  figures = tab.texts(css(".day, .forms dd"))
+  tab.close()
+  next = open_tab("/")
+  wait_until_ready(next)
+  expect next.texts(css(".day, .forms dd")) == figures and next.is_disabled("Wrap all")
+}
+
+test "a change is kept whether the reload comes before, during or after the file's save" {
+  set_time_limit(2m)
+  tab = open_paused()
+  for (pause, lamp) in [(0ms, "Amber"), (3999ms, "Red"), (4s, "Blue"), (5s, "Off"), (0ms, "Red")] {
+    tab.click("All lamps: {lamp}")
+    wait(pause)
+    reload(tab)
+    expect tab.texts(css(".lamp")) == List.filled(5, Text(lamp))
+  }
+}
+
+test "the largest album is kept by a sudden reload" {
+  set_time_limit(2m)
+  jar = after_days(Jar(1), 5)
+  var album = Album(photo.of(Jar(1)))
+  for hour in 1..max_photos { album.add(Photo { ..photo.of(jar), hour }) }
+  tab = open_with_saved(bytes.encode(Saved { ..saved_with(jar), album }))
+  tab.click("Wrap all")
+  reload(tab)
+  expect tab.is_disabled("Wrap all")
+  tab.click("Time-lapse")
+  expect tab.attribute("Moment", "max") == "119"
+}
+
+test "of the file and the parting copy, the later is put up, and a bad copy is passed over" {
+  set_time_limit(2m)
+  (parting_stamp, day) = each((some(9), "Day 1"), (some(11), "Day 2"), (none, "Day 1"))
+  tab = open_paused()
+  wait(5s)
+  tab.store_file(storage_key, bytes.encode(Saved {
+    ..saved_with(after_days(Jar(1), 1)),
+    stamp: 10,
+  }))
+
+  parting = match parting_stamp {
+    some(stamp) => bytes.encode(Saved { ..saved_with(after_days(Jar(1), 2)), stamp })
+    none => "mud".bytes
+  }
+
+  tab.store(:local, parting_key, codec.base64(parting))
+  reload(tab)
+  expect tab.texts(css(".day")) == [day]
+
+  // Once the file has caught up, the copy is cleared away.
+  wait(5s)
+  expect tab.stored(:local, parting_key) is none
+  reload(tab)
+  expect tab.texts(css(".day")) == [day]
+}
+
+test "a change is kept even if the clock has been set back since the last save" {
+  far_future = (Clock.now() + 1000h).ms()
+  tab = open_with_saved(bytes.encode(Saved { ..saved_with(Jar(1)), stamp: far_future }))
+  tab.click("Wrap all")
+  reload(tab)
+  expect tab.is_disabled("Wrap all")
+}
+
+test "with two tabs, an earlier change that's saved late doesn't erase the parting copy" {
+  set_time_limit(2m)
+  first = open_with_jar(Jar(1))
+  wait(5s)
+  second = open_tab("/")
+  wait_until_ready(second)
+  wait(5s)
+
+  first.click("All lamps: Amber")
+  wait(1s)
+  second.click("All lamps: Red")
+  second.close()
+  wait(5s)
+  reload(first)
+  expect first.texts(css(".lamp")) == List.filled(5, Text("Red"))
 }
 
 test "hiding the tab saves at once" {
@@ -32,17 +129,22 @@ test "hiding the tab saves at once" {
   expect tab.stored_file(storage_key) is not none
 }
 
-pub fn open_with_jar(jar: Jar) -> BrowserTab {
-  saved = Saved { jar, album: Album(photo.of(jar)), is_paused: true, project: :rainbow, letter: :a }
-  open_with_saved(bytes.encode(saved))
+fn reload(tab: BrowserTab) {
+  tab.reload()
+  wait_until_ready(tab)
 }
+
+fn saved_with(jar: Jar) -> Saved {
+  Saved { jar, album: Album(photo.of(jar)), is_paused: true, project: :rainbow, letter: :a }
+}
+
+pub fn open_with_jar(jar: Jar) -> BrowserTab { open_with_saved(bytes.encode(saved_with(jar))) }
 
 fn open_with_saved(contents: [u8]) -> BrowserTab {
   tab = open_paused()
   wait(5s)  // The page's own save has to be over first.
   tab.store_file(storage_key, contents)
-  tab.reload()
-  wait_until_ready(tab)
+  reload(tab)
   tab
 }
 
