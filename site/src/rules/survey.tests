@@ -31,16 +31,32 @@ test "a row's average is of that row alone" {
   expect row_average(Jar(1), 89, mud => mud.sulfate) == 395
 }
 
-test "a neglected jar warns before it fades, and paper brings it back" {
-  set_time_limit(3m)
-  var jar = after_days(Jar(1), 200)
-  expect not is_hungry(jar)
-  jar = after_days(jar, 70)
-  expect is_hungry(jar) and coverage(jar).sum() > 90.0
-  jar = after_days(jar, 180)
-  expect coverage(jar).sum() < 50.0
+// The species that have less than 3% of the glass. Green comes and goes over the black band even in
+// a jar that's well fed, so black counts wherever it lives.
+fn faded(jar: Jar) -> List<Species> {
+  var shares = coverage(jar)
+  black = jar.life[Int(Species.black)].count(size => size > faintest)
+  shares[Int(Species.black)] = F64(black) * 100.0 / F64(patch_count)
+  Species.all.filter(kind => shares[Int(kind)] < 3.0)
+}
+
+test "a neglected jar warns a month before any band fades, and paper brings them all back" {
+  set_time_limit(5m)
+  var jar = after_days(Jar(each(1, 2, 3)), 14), days_warned = 0
+  while jar.day() < 450 {
+    jar = after_days(jar, 1)
+    if is_hungry(jar) { days_warned += 1 } else { expect days_warned == 0 }
+    if days_warned <= 30 { expect faded(jar) == [] }
+    if jar.day() == 200 { expect not is_hungry(jar) }
+    if jar.day() == 270 { expect is_hungry(jar) and coverage(jar).sum() > 90.0 }
+  }
+
+  expect faded(jar) == [:cream, :purple, :green, :black] and coverage(jar).sum() < 50.0
 
   for column in [10, 27, 44] { expect jar.bury(:paper, patch_at(column, 72)) }
   expect not is_hungry(jar)
-  expect coverage(after_days(jar, 50)).sum() > 80.0
+  jar = after_days(jar, 50)
+  expect coverage(jar).sum() > 80.0
+  jar = after_days(jar, 50)
+  expect coverage(jar).all(share => share > 3.0) and not is_hungry(jar)
 }

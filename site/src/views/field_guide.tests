@@ -1,0 +1,38 @@
+import test_tabs { BrowserTab, css }
+import ../page_helpers { click_patch, grow_for }
+import ../rules/jar { Jar, after_days }
+import ../state/saving { open_with_jar }
+
+with test_tabs
+
+const warning = "The jar is hungry. Bury some paper."
+
+fn share_of(tab: BrowserTab, kind: Species) -> Int {
+  shown = tab.texts(css("li.microbe-{kind.name} .share"))[0]
+  shown.replace("%", "").to_int() else panic("that isn't a percentage")
+}
+
+fn open_aged(days: Int) -> BrowserTab {
+  tab = open_with_jar(after_days(Jar(1), days))
+  tab.set_frame_rate(4)
+  tab
+}
+
+test "an aging jar asks for paper while its bands still show" {
+  set_time_limit(3m)
+  tab = open_aged(252)
+  expect not tab.is_visible(warning)
+  grow_for(tab, 4)
+  expect tab.is_visible(warning)
+  expect share_of(tab, :cream) >= 4 and share_of(tab, :purple) > 15 and share_of(tab, :green) > 15
+}
+
+test "one helping of paper brings back a starved jar's green band" {
+  set_time_limit(3m)
+  tab = open_aged(340)
+  expect tab.is_visible(warning) and share_of(tab, :green) == 0
+  tab.click("Paper")
+  click_patch(tab, 27, 72)
+  grow_for(tab, 20)
+  expect not tab.is_visible(warning) and share_of(tab, :green) > 10
+}
