@@ -5,6 +5,7 @@ import widgets/tooltips
 import ./state/commands
 import ./state/lapse
 import ./state/saving
+import ./state/shelf
 import ./views/field_guide { FieldGuide }
 import ./views/help { Help }
 import ./views/keepsakes { Keepsakes }
@@ -15,6 +16,9 @@ import ./views/stage { Stage }
 import ./views/sulfur { SulfurLedger }
 import ./views/time_bar { TimeBar }
 import ./views/toolbox { FoilTools, SnackTools }
+
+// No handler fills a new jar without asking first.
+claim before shelf.fill_new_jar() { dialog.confirm returned true }
 
 view Page() {
   <main class="bench dark" on.keydown={commands.press(event)}>

@@ -46,6 +46,21 @@ pub fn outlook(jar: Jar, kind: Species, patch: Patch) -> Outlook {
   claim (result is :lacks(_) | :has_too_much(_))
     == not is_supported(kind, jar.sediment[patch], jar.lighting.at(patch))
 
+  // The need that it names is really unmet, and in the way that it says.
+  spec found = jar.sediment[patch]
+  spec lit = jar.lighting.at(patch)
+  claim if result is :lacks(factor) {
+    any need in kind.needs() {
+      need.factor == factor and factor.level(found, lit) <= need.least
+    }
+  }
+
+  claim if result is :has_too_much(factor) {
+    any need in kind.needs() {
+      need.factor == factor and factor.level(found, lit) >= need.most
+    }
+  }
+
   (here, light) = (jar.sediment[patch], jar.lighting.at(patch))
   for need in kind.needs() {
     level = need.factor.level(here, light)
@@ -73,6 +88,11 @@ pub fn SulfurCount.total(self) -> Int { @sulfide + @sulfate + @granules + @iron_
 
 pub fn count_sulfur(jar: Jar) -> SulfurCount {
   claim result.total() == jar.sulfur()
+  claim result.sulfide == jar.sediment.sum(mud => mud.sulfide)
+    and result.sulfate == jar.sediment.sum(mud => mud.sulfate)
+    and result.granules == jar.sediment.sum(mud => mud.granules)
+    and result.iron_sulfide == jar.sediment.sum(mud => mud.iron_sulfide)
+    and result.egg == jar.sediment.sum(mud => mud.egg)
 
   var count = SulfurCount {}
   for here in jar.sediment {
