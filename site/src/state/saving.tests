@@ -57,6 +57,36 @@ test "a change is kept whether the reload comes before, during or after the file
   }
 }
 
+test "a project, a letter, a new jar and a pause are each kept by themselves" {
+  set_time_limit(2m)
+  tab = open_with_jar(Jar(1))
+  wait(5s)
+  tab.click("Initial")
+  reload(tab)
+  expect tab.value("Letter") == "a"
+
+  wait(5s)
+  tab.type("Letter", "Q")
+  reload(tab)
+  expect tab.value("Letter") == "q"
+
+  wait(5s)
+  old_total = tab.texts(css(".total"))
+  tab.click("New jar")
+  tab.click("Fill a new jar")
+  new_total = tab.texts(css(".total"))
+  reload(tab)
+  expect new_total != old_total and tab.texts(css(".total")) == new_total
+
+  // The jar waits while the time-lapse is open, so the pause is all that's left to save.
+  tab.click("Time-lapse")
+  wait(5s)
+  tab.click("Back to the jar")
+  tab.click("Pause")
+  reload(tab)
+  expect tab.is_visible("Resume")
+}
+
 test "the largest album is kept by a sudden reload" {
   set_time_limit(2m)
   jar = after_days(Jar(1), 5)
@@ -112,7 +142,8 @@ test "with two tabs, an earlier change that's saved late doesn't erase the parti
   wait_until_ready(second)
   wait(5s)
 
-  first.click("All lamps: Amber")
+  // The first tab makes more changes, so that counting them would pick the wrong jar.
+  for lamp in ["Blue", "Off", "Blue", "Off", "Amber"] { first.click("All lamps: {lamp}") }
   wait(1s)
   second.click("All lamps: Red")
   second.close()
