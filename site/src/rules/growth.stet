@@ -3,7 +3,7 @@ import ./grid { Patch, are_neighbors, columns, patch_count, rows }
 import ./light { Light, Lighting }
 import ./luck { Luck }
 import ./mud { Mud, Sediment }
-import ./species { Species, is_supported, needs_light, species_count }
+import ./species { Species, is_supported, species_count }
 
 // The size of one species' colony in each patch, which is 0 where it has none.
 pub type Culture = List<u8> where it.size == patch_count
@@ -51,8 +51,6 @@ pub fn grown(
     if species is :teal | :purple | :green and lighting.foil[patch] {
       not is_supported(species, sediment[patch], lighting.at(patch))
     }
-  } by {
-    needs_light(species, sediment[patch], lighting.at(patch))
   }
 
   List.filled_by(patch_count, patch => {

@@ -98,13 +98,6 @@ pub spec fn is_supported(species: Species, mud: Mud, light: Light) -> Bool {
   every need in species.needs() { need.least < need.factor.level(mud, light) < need.most }
 }
 
-pub proof fn needs_light(species: Species, mud: Mud, light: Light) {
-  require species is :teal | :purple | :green
-  require light.red == 0 and light.amber == 0 and light.blue == 0
-
-  claim not is_supported(species, mud, light)
-}
-
 // The largest colony that this light and chemistry can support. The worst-met need sets it.
 pub fn Species.comfort(self, mud: Mud, light: Light) -> u8 {
   claim (result > 0) == is_supported(self, mud, light)
