@@ -101,9 +101,8 @@ pub fn Jar.bury(edit self, snack: Snack, patch: Patch) -> Bool {
     invariant @sulfur() == old @sulfur() + buried * (snack.sulfur / piece_count)
     invariant @sediment.sum(mud => snack.amount_in(mud))
       == (old @sediment).sum(mud => snack.amount_in(mud)) + buried * (snack.amount() / piece_count)
-    invariant if buried > piece_count / 2 {
-      snack.amount_in(@sediment[patch]) > snack.amount_in(old @sediment[patch])
-    }
+    invariant snack.amount_in(@sediment[patch])
+      >= snack.amount_in(old @sediment[patch]) + Int(buried > piece_count / 2)
 
     // Pieces that would land outside the glass pile up against it.
     landing = grid.nearest_patch(patch.column() + right, patch.row() + down)
