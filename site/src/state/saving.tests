@@ -152,6 +152,25 @@ test "with two tabs, an earlier change that's saved late doesn't erase the parti
   expect first.texts(css(".lamp")) == List.filled(5, Text("Red"))
 }
 
+test "a tab that was left in the background doesn't erase an egg that's buried in a later one" {
+  set_time_limit(2m)
+  first = open_with_jar(Jar(1))
+  first.hide()
+  second = open_tab("/")
+  wait_until_ready(second)
+  second.click("Egg yolk")
+  click_patch(second, 20, 50)
+  with_egg = second.texts(css(".total"))
+  wait(5s)
+  second.close()
+
+  first.show()
+  first.press("p")
+  wait(500ms)
+  reload(first)
+  expect first.texts(css(".total")) == with_egg
+}
+
 test "hiding the tab saves at once" {
   tab = open_paused()
   expect tab.stored_file(storage_key) is none
