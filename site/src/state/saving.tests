@@ -1,8 +1,10 @@
+import random
 import test_tabs { BrowserTab, css, open_tab, wait }
 import ../page_helpers { click_patch, grow_for, hue_at, open_paused, wait_until_ready }
 import ../picture/album { max_photos }
 import ../picture/photo { Photo }
 import ../rules/jar { after_days, without_paper }
+import ../rules/survey
 
 with test_tabs
 
@@ -169,6 +171,44 @@ test "a tab that was left in the background doesn't erase an egg that's buried i
   wait(500ms)
   reload(first)
   expect first.texts(css(".total")) == with_egg
+}
+
+// Goes to a tab, and asks for the jar if it isn't there.
+fn come_to(tab: BrowserTab) {
+  tab.show()
+  wait(50ms)
+  if tab.is_visible("Tend it here") { tab.click("Tend it here") }
+  wait_until_ready(tab)
+}
+
+test "however tabs are opened, left and closed, each one that shows the jar has every egg" {
+  set_time_limit(5m)
+  var rng = random.new(each(1, 2))
+  var tabs: List<BrowserTab> = [open_with_jar(Jar(1))]
+  var sulfur = survey.count_sulfur(Jar(1)).total()
+  for _ in 0..12 {
+    // The latest tab to be used is last. It gets an egg, and may or may not have time to save it.
+    tab = copy tabs[tabs.size - 1]
+    tab.click("Egg yolk")
+    click_patch(tab, 20, 50)
+    sulfur += 420_000
+    wait([0s, 3999ms, 5s][rng.below(3)])
+    match rng.below(4) {
+      0 => tab.hide()
+      1 => tabs.remove(tabs.size - 1).close()
+      2 => reload(tab)
+      else => {}  // It stays in sight, as in a window of its own.
+    }
+
+    next = rng.below(3)
+    tabs.push(if next < tabs.size { tabs.remove(next) } else { open_tab("/") })
+    come_to(tabs[tabs.size - 1])
+    for open in tabs {
+      if open.is_visible(css("canvas")) {
+        expect open.texts(css(".total")) == ["{sulfur.with_commas()} units"]
+      }
+    }
+  }
 }
 
 test "hiding the tab saves at once" {
