@@ -44,6 +44,11 @@ body {
   width: calc(var(--jar-width) + 2 * var(--side-width));
 }
 
+.empty-bench {
+  padding-block: 25dvh;
+  text-align: center;
+}
+
 .title h1 {
   margin: 0 0 0.3rem;
   font-size: 2rem;

@@ -29,12 +29,23 @@ view Page() {
         " "<button class="link" on.click={commands.show_help(true)}>"How it works"</button>
       </p>
     </header>
-    if saving.is_ready { <Bench/> }
+    match saving.whereabouts {
+      :on_its_way => {}
+      :here => <Bench/>
+      :in_another_tab => <EmptyBench/>
+    }
     if commands.shows_help { <Help/> }
     <dialog.ConfirmDialog/>
     <tooltips.Tooltips/>
     <toasts.ToastList/>
   </main>
+}
+
+view EmptyBench() {
+  <div class="middle empty-bench">
+    <p role="status">"Your jar has moved to another tab."</p>
+    <button class="primary" on.click={saving.ask_for_jar()}>"Tend it here"</button>
+  </div>
 }
 
 view Bench() {

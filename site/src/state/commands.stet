@@ -2,6 +2,7 @@
 import widgets/shortcuts { Command }
 import ./hands
 import ./lapse
+import ./saving
 import ./shelf
 
 pub type Action = look | wrap | peel | peek | undo | pause | time_lapse | leave_time_lapse | help
@@ -38,6 +39,7 @@ fn lapse_commands() -> List<Command<Action>> {
 }
 
 pub fn press(event: KeyEvent) {
+  if not saving.is_ready { return }
   chosen = @listener.press(event, @available) else return
   match chosen {
     :look => hands.choose(:look)

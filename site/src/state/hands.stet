@@ -123,7 +123,7 @@ pub fn undo_foil() {
   if @foil_history.undo(edit foil) { shelf.set_foil(foil) }
 }
 
-// For a new jar, on which the old one's foil mustn't come back.
+// For when the jar is replaced, since the old one's foil mustn't come back.
 pub fn forget_foil() {
   @stroke = none
   @foil_history.clear()

@@ -5,8 +5,11 @@ import widgets/toasts
 import ../picture/album { Album }
 import ../rules/jar { Jar }
 import ../rules/letters { Letter }
+import ./hands
+import ./lapse
 import ./project { Project }
 import ./shelf
+import ./turn
 
 pub const storage_key = "jar"
 
@@ -29,8 +32,12 @@ pub data Saved {
 
 pub Saved is Bytes
 
-// The page waits for this, so that nobody starts on a jar that's about to be replaced.
-pub var is_ready = false
+pub type Whereabouts = on_its_way | here | in_another_tab
+
+pub var whereabouts = Whereabouts.on_its_way
+
+// The page waits for this, so that nobody works on a jar that's about to be replaced.
+pub live is_ready = @whereabouts == :here
 
 var is_allowed = false
 var has_changes = false
@@ -40,7 +47,37 @@ var has_warned = false
 var stamp = 0
 var stored_stamp = 0
 
-task restore {
+// Takes the jar from storage at the start of each of this tab's turns, and puts it back at the end.
+task take_turns {
+  loop {
+    await until @whereabouts == :on_its_way
+    await turn.begin()
+    await restore()
+    @whereabouts = :here
+
+    await race(() => await turn.wait_until_wanted(), () => await Window.wait_for(["pagehide"]))
+    @whereabouts = :in_another_tab
+    lapse.close()
+    hands.forget_foil()
+    if @is_allowed and not leave_parting_copy() { await save() }
+    turn.end()
+  }
+}
+
+pub fn ask_for_jar() {
+  if @whereabouts == :in_another_tab { @whereabouts = :on_its_way }
+}
+
+// The Back button can bring back a page as it was left.
+task ask_on_return {
+  loop {
+    await Window.wait_for(["pageshow"])
+    ask_for_jar()
+  }
+}
+
+fn restore() {
+  @is_allowed = false
   match await Storage.get_file(storage_key) {
     :found(file) => await restore_from(file)
     :missing => {
@@ -50,8 +87,6 @@ task restore {
     // There may be a jar there all the same, and this one mustn't take its place.
     :failed(_) => warn()
   }
-
-  @is_ready = true
 }
 
 fn restore_from(file: File) {
@@ -67,6 +102,9 @@ fn restore_from(file: File) {
 // Returns false if there's neither a jar from the file nor a parting copy.
 fn put_up_newest(filed: Saved?) -> Bool {
   saved = newer_parting_copy(filed?.stamp) else filed else return false
+
+  // This tab may have a later jar from its last turn, which the browser wouldn't store.
+  if saved.stamp < @stamp { return true }
   shelf.put_up(saved.jar, saved.album, saved.is_paused)
   project.choose(saved.project)
   project.choose_letter(saved.letter)
@@ -92,7 +130,7 @@ task notice_changes {
 }
 
 task save_changes {
-  run while @is_allowed
+  run while @is_ready and @is_allowed
 
   loop {
     await until @has_changes
@@ -103,18 +141,25 @@ task save_changes {
 }
 
 // This has a task of its own, since the page may go while the file is being written.
-task leave_parting_copy {
-  run while @is_allowed
+task part_when_hidden {
+  run while @is_ready and @is_allowed
 
   loop {
     await page_may_go()
-    if @stored_stamp == @stamp { continue }
-    if Storage.set(:local, parting_key, codec.base64(snapshot())) { @stored_stamp = @stamp }
+    _ = leave_parting_copy()
   }
 }
 
+// Returns false if there are still changes that aren't stored.
+fn leave_parting_copy() -> Bool {
+  if @stored_stamp == @stamp { return true }
+  is_left = turn.is_ours() and Storage.set(:local, parting_key, codec.base64(snapshot()))
+  if is_left { @stored_stamp = @stamp }
+  is_left
+}
+
 // A hidden page may be closed with no further warning.
-fn page_may_go() { await Window.wait_for(["visibilitychange", "pagehide"]) }
+fn page_may_go() { await Window.wait_for(["visibilitychange"]) }
 
 fn snapshot() -> List<u8> {
   bytes.encode(Saved {
@@ -128,11 +173,14 @@ fn snapshot() -> List<u8> {
 }
 
 fn save() {
+  if not turn.is_ours() { return }
   filed_stamp = copy @stamp
   file = Files.from_bytes(storage_key, "application/octet-stream", snapshot())
   if not await Storage.set_file(storage_key, file) { return warn() }
   @stored_stamp = max(@stored_stamp, filed_stamp)
-  if newer_parting_copy(filed_stamp) is none { _ = Storage.set(:local, parting_key, none) }
+  if turn.is_ours() and newer_parting_copy(filed_stamp) is none {
+    _ = Storage.set(:local, parting_key, none)
+  }
 }
 
 fn warn() {

@@ -1,5 +1,5 @@
 import random
-import test_tabs { BrowserTab, css, open_tab, wait }
+import test_tabs { BrowserTab, css, open_blank_tab, open_tab, wait }
 import ../page_helpers { click_patch, grow_for, hue_at, open_paused, wait_until_ready }
 import ../picture/album { max_photos }
 import ../picture/photo { Photo }
@@ -145,8 +145,10 @@ test "with two tabs, an earlier change that's saved late doesn't erase the parti
   wait(5s)
 
   // The first tab makes more changes, so that counting them would pick the wrong jar.
+  come_to(first)
   for lamp in ["Blue", "Off", "Blue", "Off", "Amber"] { first.click("All lamps: {lamp}") }
   wait(1s)
+  come_to(second)
   second.click("All lamps: Red")
   second.close()
   wait(5s)
@@ -209,6 +211,53 @@ test "however tabs are opened, left and closed, each one that shows the jar has 
       }
     }
   }
+}
+
+test "a tab that has given up the jar says so, and comes back with none of its old foil to undo" {
+  set_time_limit(2m)
+  first = open_with_jar(Jar(1))
+  first.click("Wrap all")
+  first.click("Time-lapse")
+  second = open_tab("/")
+  wait_until_ready(second)
+  expect first.is_visible("Your jar has moved to another tab.") and second.is_disabled("Wrap all")
+  first.press("t")
+  come_to(first)
+  expect first.is_visible("Resume") and first.is_disabled("Undo") and first.is_disabled("Wrap all")
+  expect second.is_visible("Tend it here") and not second.is_visible(css("canvas"))
+}
+
+test "a tab that never answers holds up the next for only a second" {
+  tab = open_blank_tab()
+  tab.store(:local, turn.turn_key, "crashed")
+  tab.visit("/")
+  wait(1s)
+  wait_until_ready(tab)
+}
+
+test "a tab that slept through losing the jar stores nothing more" {
+  tab = open_with_jar(Jar(1))
+  wait(5s)
+  filed = tab.stored_file(storage_key)
+  tab.click("Wrap all")
+  tab.store(:local, turn.turn_key, "another", is_heard: false)
+  wait(5s)
+  tab.hide()
+  wait(1s)
+  tab.show()
+  expect tab.stored_file(storage_key) == filed and tab.stored(:local, parting_key) is none
+  expect tab.is_visible("Tend it here") and tab.stored(:local, turn.turn_key) == "another"
+}
+
+test "changes that can't be stored are still there when the jar comes back" {
+  set_time_limit(2m)
+  tab = open_with_jar(Jar(1))
+  wait(5s)
+  tab.set_storage_full(true)
+  tab.click("Wrap all")
+  tab.store(:local, turn.turn_key, none)
+  come_to(tab)
+  expect tab.is_disabled("Wrap all") and tab.is_disabled("Undo")
 }
 
 test "hiding the tab saves at once" {

@@ -6,6 +6,7 @@ import ../rules/jar { Jar }
 import ../rules/light { Foil, Lamp, Tier }
 import ../rules/snack { Snack }
 import ./lapse
+import ./saving
 
 pub table Speed | label: Str | hours_a_second: F64 {
   slow          | "Slow"     | 6.0
@@ -67,7 +68,7 @@ pub fn set_speed(chosen: Speed) {
 pub fn toggle_pause() { @is_paused = not @is_paused }
 
 task pass_time {
-  run while not @is_paused and not lapse.is_open
+  run while saving.is_ready and not @is_paused and not lapse.is_open
 
   var last_frame = await Window.next_frame(), hours_due = 0.0
   loop {
