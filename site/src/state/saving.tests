@@ -293,11 +293,22 @@ test "a saved jar that can't be read is set aside" {
   expect tab.stored_file("jar.unread")?.text() == "mud"
 }
 
+const not_saving = "This browser isn't saving your jar, so it won't be here next time."
+
 test "a full disk is reported" {
   tab = open_paused()
   tab.set_storage_full(true)
   wait(5s)
-  expect tab.is_visible("This browser isn't saving your jar, so it won't be here next time.")
+  expect tab.is_visible(not_saving)
+}
+
+test "it's reported if nothing will be saved because an unreadable jar can't be set aside" {
+  tab = open_paused()
+  wait(5s)
+  tab.store_file(storage_key, "mud".bytes)
+  tab.set_storage_full(true)
+  reload(tab)
+  expect tab.is_visible(not_saving) and tab.stored_file(storage_key)?.text() == "mud"
 }
 
 test "a hungry jar asks for paper until it has some" {
