@@ -4,6 +4,7 @@ import ../page_helpers { click_patch, grow_for, hue_at, open_paused, wait_until_
 import ../picture/album { max_photos }
 import ../picture/photo { Photo }
 import ../rules/jar { after_days, without_paper }
+import ../rules/light { Lamp }
 import ../rules/survey
 
 with test_tabs
@@ -309,6 +310,33 @@ test "it's reported if nothing will be saved because an unreadable jar can't be 
   tab.set_storage_full(true)
   reload(tab)
   expect tab.is_visible(not_saving) and tab.stored_file(storage_key)?.text() == "mud"
+}
+
+test "whatever was stored and whenever the disk fills, a change is saved or a warning shows" {
+  set_time_limit(2m)
+  (contents, starts_full) = (each(bytes.encode(saved_with(Jar(1))), "mud".bytes), each(false, true))
+  tab = open_paused()
+  wait(5s)
+  tab.store_file(storage_key, contents)
+  tab.set_storage_full(starts_full)
+  reload(tab)
+
+  // The time-lapse stops the jar, which keeps the long waits cheap.
+  for (is_full, lamp) in [
+    (true, Lamp.red),
+    (false, Lamp.blue),
+    (true, Lamp.amber),
+    (false, Lamp.off),
+  ] {
+    tab.set_storage_full(is_full)
+    tab.click("All lamps: {lamp.label}")
+    tab.click("Time-lapse")
+    wait(30s)
+    filed = bytes.try_decode<Saved>(tab.stored_file(storage_key)?.body else [])
+    is_saved = filed is some(saved) and saved.jar.lighting.lamps[0] == lamp
+    expect tab.is_visible(not_saving) == not is_saved
+    tab.click("Back to the jar")
+  }
 }
 
 test "a hungry jar asks for paper until it has some" {
