@@ -64,6 +64,8 @@ body {
   color: var(--muted-foreground);
 }
 
+.title .alert { margin-top: 0.6rem }
+
 .panels {
   display: flex;
   flex-direction: column;

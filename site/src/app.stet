@@ -28,6 +28,11 @@ view Page() {
         "Pond mud, shredded paper and a little egg. Stand it in the light, and its microbes will paint it."
         " "<button class="link" on.click={commands.show_help(true)}>"How it works"</button>
       </p>
+      if saving.is_failing {
+        <div class="alert danger" role="alert">
+          "This browser isn't saving your jar, so it won't be here next time."
+        </div>
+      }
     </header>
     match saving.whereabouts {
       :on_its_way => {}

@@ -39,9 +39,12 @@ pub var whereabouts = Whereabouts.on_its_way
 // The page waits for this, so that nobody works on a jar that's about to be replaced.
 pub live is_ready = @whereabouts == :here
 
+pub live is_failing = @is_ready and (not @is_allowed or @has_save_failed)
+
+// This is false if storage may hold a jar that couldn't be read, which mustn't be saved over.
 var is_allowed = false
 var has_changes = false
-var has_warned = false
+var has_save_failed = false
 
 // The stamps of the latest change, and of the latest that's known to be stored in either way.
 var stamp = 0
@@ -85,12 +88,12 @@ fn restore() {
       @is_allowed = true
     }
     // There may be a jar there all the same, and this one mustn't take its place.
-    :failed(_) => warn()
+    :failed(_) => {}
   }
 }
 
 fn restore_from(file: File) {
-  contents = await Files.read_bytes(file) else return warn()
+  contents = await Files.read_bytes(file) else return
   filed = bytes.try_decode<Saved>(contents)
   if not put_up_newest(filed) {
     toasts.show("Your saved jar couldn't be read, so here is a new one.", kind: :warning)
@@ -176,15 +179,10 @@ fn save() {
   if not turn.is_ours() { return }
   filed_stamp = copy @stamp
   file = Files.from_bytes(storage_key, "application/octet-stream", snapshot())
-  if not await Storage.set_file(storage_key, file) { return warn() }
+  @has_save_failed = not await Storage.set_file(storage_key, file)
+  if @has_save_failed { return }
   @stored_stamp = max(@stored_stamp, filed_stamp)
   if turn.is_ours() and newer_parting_copy(filed_stamp) is none {
     _ = Storage.set(:local, parting_key, none)
   }
-}
-
-fn warn() {
-  if @has_warned { return }
-  @has_warned = true
-  toasts.show("This browser isn't saving your jar, so it won't be here next time.", kind: :error)
 }
