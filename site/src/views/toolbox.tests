@@ -84,3 +84,21 @@ test "a snack isn't buried if the press is dragged away or canceled" {
   tab.finger_up()
   expect tab.texts(css(".total")) != before
 }
+
+test "a snack near the edge isn't buried if the press is dragged off the jar" {
+  tab = open_paused()
+  tab.click("Egg yolk")
+  before = tab.texts(css(".total"))
+  drag_between(tab, (51, 50), (80, 50))
+  expect tab.texts(css(".total")) == before
+}
+
+test "a stroke that leaves the jar and comes back lower down doesn't wrap the edge between" {
+  tab = open_paused()
+  point_at_patch(tab, 45, 30)
+  tab.pointer_down()
+  for (column, row) in [(75, 30), (75, 70), (45, 70)] { point_at_patch(tab, column, row) }
+  tab.pointer_up()
+  point_at_patch(tab, 53, 50)
+  expect tab.texts(css(".magnifier dd"))[0] == "Daylight"
+}
