@@ -179,6 +179,7 @@ test "a tab that was left in the background doesn't erase an egg that's buried i
 // Goes to a tab, and asks for the jar if it isn't there.
 fn come_to(tab: BrowserTab) {
   tab.show()
+  tab.set_frame_rate(4)
   wait(50ms)
   if tab.is_visible("Tend it here") { tab.click("Tend it here") }
   wait_until_ready(tab)
@@ -279,6 +280,13 @@ fn saved_with(jar: Jar) -> Saved {
 }
 
 pub fn open_with_jar(jar: Jar) -> BrowserTab { open_with_saved(bytes.encode(saved_with(jar))) }
+
+// The jar that a page has, once it has had time to save it.
+pub fn jar_in(tab: BrowserTab) -> Jar {
+  wait(5s)
+  file = tab.stored_file(storage_key) else panic("nothing is saved")
+  bytes.try_decode<Saved>(file.body)?.jar else panic("the save can't be read")
+}
 
 fn open_with_saved(contents: [u8]) -> BrowserTab {
   tab = open_paused()

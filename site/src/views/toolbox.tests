@@ -1,5 +1,8 @@
+import random
 import test_tabs { BrowserTab, css }
 import ../page_helpers { click_patch, drag_between, grow_for, hue_at, open_paused, point_at_patch }
+import ../rules/grid { Patch }
+import ../state/saving { jar_in }
 
 with test_tabs
 
@@ -101,4 +104,55 @@ test "a stroke that leaves the jar and comes back lower down doesn't wrap the ed
   tab.pointer_up()
   point_at_patch(tab, 53, 50)
   expect tab.texts(css(".magnifier dd"))[0] == "Daylight"
+}
+
+// How near a patch is to a path, which is walked in small steps.
+fn distance_to_path(patch: Patch, path: [(Int, Int)]) -> F64 {
+  var nearest = 1000.0
+  for i in 1..path.size {
+    (from, to) = (path[i - 1], path[i])
+    for step in 0..=100 {
+      right = F64(from.0 - patch.column()) + F64((to.0 - from.0) * step) / 100.0
+      down = F64(from.1 - patch.row()) + F64((to.1 - from.1) * step) / 100.0
+      nearest = min(nearest, (right * right + down * down).sqrt())
+    }
+  }
+
+  nearest
+}
+
+test "foil lands along the pointer's own path and nowhere else, on or off the jar" {
+  set_time_limit(2m)
+  tab = open_paused()
+  var rng = random.new(1)
+  for _ in 0..6 {
+    var path: List<(Int, Int)> = [(rng.below(54), rng.below(90))]
+    for _ in 0..3 { path.push((rng.below(110) - 28, rng.below(108) - 8)) }
+    point_at_patch(tab, path[0].0, path[0].1)
+    tab.pointer_down()
+    for (column, row) in path { point_at_patch(tab, column, row) }
+    tab.pointer_up()
+    for patch, is_covered in jar_in(tab).lighting.foil {
+      // The brush reaches 3.3 patches, and the walk's steps can overstate a distance by 0.1.
+      distance = distance_to_path(patch, path)
+      if is_covered { expect distance < 3.4 } else { expect distance > 3.3 }
+    }
+
+    tab.click("Undo")
+  }
+}
+
+test "at every edge, a snack is buried only if the press ends within three patches" {
+  set_time_limit(2m)
+  tab = open_paused()
+  tab.click("Egg yolk")
+  for (column, row, right, down) in [
+    (0, 50, -1, 0), (53, 50, 1, 0), (20, 89, 0, 1), (0, 89, -1, 1),
+  ] {
+    for distance in [0, 3, 4, 9] {
+      before = tab.texts(css(".total"))
+      drag_between(tab, (column, row), (column + right * distance, row + down * distance))
+      expect (tab.texts(css(".total")) != before) == (distance <= 3)
+    }
+  }
 }
