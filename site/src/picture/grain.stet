@@ -44,7 +44,7 @@ pub fn Grain.new(seed: u32, terrain: Terrain) -> Grain {
 }
 
 // The patch at a place on the jar's face, or the closest one.
-pub fn patch_under(x: F64, y: F64) -> Patch {
+fn patch_under(x: F64, y: F64) -> Patch {
   nearest_patch(
     x.to_int_clamped(0, width) / patch_pixels,
     y.to_int_clamped(0, height) / patch_pixels,

@@ -1,5 +1,5 @@
 // Putting foil on the glass, or peeling it off, along a line.
-import ./grid { Patch, patch_count }
+import ./grid { Patch, Spot, patch_count }
 import ./light { Foil }
 
 pub table Brush | label: Str | radius: F64 {
@@ -8,8 +8,8 @@ pub table Brush | label: Str | radius: F64 {
   broad         | "Broad"    | 7.3
 }
 
-// Covers or uncovers all that's within the brush's radius of the line between two patches.
-pub fn Brush.stroke(self, edit foil: Foil, from: Patch, to: Patch, is_covering: Bool) {
+// Covers or uncovers all that's within the brush's radius of the line between two spots.
+pub fn Brush.stroke(self, edit foil: Foil, from: Spot, to: Spot, is_covering: Bool) {
   // Wrapping never uncovers any glass, and peeling never covers any.
   claim every patch in 0..patch_count {
     foil[patch] == old foil[patch] or foil[patch] == is_covering
@@ -20,9 +20,9 @@ pub fn Brush.stroke(self, edit foil: Foil, from: Patch, to: Patch, is_covering: 
   }
 }
 
-fn distance_to_line(patch: Patch, from: Patch, to: Patch) -> F64 {
-  (x, y) = (F64(patch.column() - from.column()), F64(patch.row() - from.row()))
-  (run, fall) = (F64(to.column() - from.column()), F64(to.row() - from.row()))
+fn distance_to_line(patch: Patch, from: Spot, to: Spot) -> F64 {
+  (x, y) = (F64(patch.column() - from.column), F64(patch.row() - from.row))
+  (run, fall) = (F64(to.column - from.column), F64(to.row - from.row))
   along = if from == to {
     0.0
   } else {
@@ -35,7 +35,7 @@ fn distance_to_line(patch: Patch, from: Patch, to: Patch) -> F64 {
 
 fn covered_by(brush: Brush, from: Patch, to: Patch) -> Int {
   var foil: Foil = light.bare_glass()
-  brush.stroke(edit foil, from, to, true)
+  brush.stroke(edit foil, from.spot(), to.spot(), true)
   foil.count(is_covered => is_covered)
 }
 

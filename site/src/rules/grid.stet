@@ -20,6 +20,13 @@ pub fn nearest_patch(column: Int, row: Int) -> Patch {
   patch_at(column.clamp(0, columns - 1), row.clamp(0, rows - 1))
 }
 
+// A place on the grid, which may lie beyond the jar's edges, as a pointer can.
+pub data Spot { column: Int, row: Int }
+
+pub fn Patch.spot(self) -> Spot { Spot { column: @column(), row: @row() } }
+
+pub fn Spot.nearest_patch(self) -> Patch { nearest_patch(@column, @row) }
+
 // Whether two patches share an edge.
 pub spec fn are_neighbors(a: Patch, b: Patch) -> Bool {
   (a.row() == b.row() and (a.column() - b.column()).abs() == 1)

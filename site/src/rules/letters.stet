@@ -1,6 +1,6 @@
 // Capital letters, as shapes on the jar's face.
 import ./brush { Brush }
-import ./grid { Patch, patch_at }
+import ./grid { Spot, patch_at }
 import ./light { Foil, bare_glass }
 
 pub type Letter =
@@ -73,8 +73,8 @@ pub fn Letter.shape(self) -> Foil {
   shape
 }
 
-fn point(line: Str, at: Int) -> Patch {
-  patch_at(15 + 6 * (Int(line[at]) - '0'), 37 + 5 * (Int(line[at + 1]) - '0'))
+fn point(line: Str, at: Int) -> Spot {
+  Spot { column: 15 + 6 * (Int(line[at]) - '0'), row: 37 + 5 * (Int(line[at + 1]) - '0') }
 }
 
 test "every letter has its own shape" {

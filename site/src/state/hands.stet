@@ -2,7 +2,7 @@
 import extra/undo
 import widgets/toasts
 import ../rules/brush { Brush }
-import ../rules/grid { Patch, columns, patch_at, patch_count, rows }
+import ../rules/grid { Patch, Spot, columns, patch_count, rows }
 import ../rules/light { Foil }
 import ../rules/snack { Snack }
 import ./lapse
@@ -12,17 +12,18 @@ pub type Tool = look | wrap | peel | bury(Snack)
 
 // A stroke belongs to the pointer that began it, and keeps the way it began even if the tool
 // changes.
-data Stroke { pointer: Int, last: Patch, is_covering: Bool, foil_before: Foil }
+data Stroke { pointer: Int, last: Spot, is_covering: Bool, foil_before: Foil }
 
 // A snack can't be dug up again, so it's only buried if the pointer is let go where it was pressed.
-data SnackPress { pointer: Int, patch: Patch }
+data SnackPress { pointer: Int, spot: Spot }
 
 pub var tool = Tool.wrap
 pub var brush = Brush.medium
 pub var is_peeking = false
 
-// The patch that the pointer is over, or was last over.
-pub var aim = patch_at(columns / 2, rows / 2)
+// Where the pointer is, or was last, and the patch that's nearest to there.
+pub var spot = Spot { column: columns / 2, row: rows / 2 }
+pub live aim = @spot.nearest_patch()
 
 var stroke: Stroke? = none
 var snack_press: SnackPress? = none
@@ -34,38 +35,38 @@ pub fn choose(chosen: Tool) { @tool = chosen }
 pub fn choose_brush(chosen: Brush) { @brush = chosen }
 pub fn toggle_peeking() { @is_peeking = not @is_peeking }
 
-pub fn press(pointer: Int, patch: Patch) {
+pub fn press(pointer: Int, at: Spot) {
   if @stroke is some(begun) and begun.pointer != pointer { return }
   end_stroke()
   if lapse.is_open { return }
-  @aim = patch
+  @spot = at
   match @tool {
     :look => {}
     :wrap | :peel => {
       foil_before = copy shelf.current.lighting.foil
-      @stroke = Stroke { pointer, last: patch, is_covering: @tool == :wrap, foil_before }
-      move_to(pointer, patch)
+      @stroke = Stroke { pointer, last: at, is_covering: @tool == :wrap, foil_before }
+      move_to(pointer, at)
     }
-    :bury(_) => @snack_press = SnackPress { pointer, patch }
+    :bury(_) => @snack_press = SnackPress { pointer, spot: at }
   }
 }
 
-pub fn move_to(pointer: Int, patch: Patch) {
+pub fn move_to(pointer: Int, to: Spot) {
   if lapse.is_open { return end_stroke() }
   if @stroke is some(begun) {
     if begun.pointer != pointer { return }
     var foil: Foil = copy shelf.current.lighting.foil
-    @brush.stroke(edit foil, begun.last, patch, begun.is_covering)
+    @brush.stroke(edit foil, begun.last, to, begun.is_covering)
     shelf.set_foil(foil)
-    @stroke = Stroke { ..begun, last: patch }
+    @stroke = Stroke { ..begun, last: to }
   }
 
-  @aim = patch
+  @spot = to
 }
 
 pub fn release(pointer: Int) {
-  if @snack_press is some(begun) and begun.pointer == pointer and are_close(begun.patch, @aim) {
-    bury_at(begun.patch)
+  if @snack_press is some(begun) and begun.pointer == pointer and are_close(begun.spot, @spot) {
+    bury_at(begun.spot.nearest_patch())
   }
 
   cancel(pointer)
@@ -77,8 +78,8 @@ pub fn cancel(pointer: Int) {
   if @stroke?.pointer == pointer { end_stroke() }
 }
 
-fn are_close(a: Patch, b: Patch) -> Bool {
-  (a.column() - b.column()).abs() <= 3 and (a.row() - b.row()).abs() <= 3
+fn are_close(a: Spot, b: Spot) -> Bool {
+  (a.column - b.column).abs() <= 3 and (a.row - b.row).abs() <= 3
 }
 
 fn bury_at(patch: Patch) {
@@ -92,14 +93,14 @@ const keyboard = -2
 
 // Uses the tool once, where the magnifier is.
 pub fn use_tool() {
-  press(keyboard, @aim)
+  press(keyboard, @aim.spot())
   release(keyboard)
 }
 
 // Moves the magnifier by one patch, and perhaps the brush with it.
 pub fn nudge(right: Int, down: Int, is_brushing: Bool) {
-  if is_brushing and @tool is :wrap | :peel { press(keyboard, @aim) }
-  move_to(keyboard, grid.nearest_patch(@aim.column() + right, @aim.row() + down))
+  if is_brushing and @tool is :wrap | :peel { press(keyboard, @aim.spot()) }
+  move_to(keyboard, grid.nearest_patch(@aim.column() + right, @aim.row() + down).spot())
   release(keyboard)
 }
 

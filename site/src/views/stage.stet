@@ -4,7 +4,7 @@ import ../picture/glass
 import ../picture/grain
 import ../picture/painter { Painter }
 import ../picture/tracing
-import ../rules/grid { Patch }
+import ../rules/grid { Spot }
 import ../rules/light { Foil }
 import ../state/commands
 import ../state/hands
@@ -53,21 +53,31 @@ view JarCanvas() {
     tabindex="0"
     aria-label="The jar"
     on.mount={@artist = Painter.for_jar(element, shelf.current)}
-    on.pointerdown={if event.button == 0 { hands.press(event.id, patch_of(event)) }}
-    on.pointermove={hands.move_to(event.id, patch_of(event))}
+    on.pointerdown={if event.button == 0 { hands.press(event.id, spot_of(event)) }}
+    on.pointermove={hands.move_to(event.id, spot_of(event))}
     on.pointerup={hands.release(event.id)}
     on.pointercancel={hands.cancel(event.id)}
     on.keydown={commands.press_on_jar(event)}
   ></canvas>
 }
 
-fn patch_of(event: PointerEvent) -> Patch {
+fn spot_of(event: PointerEvent) -> Spot {
   scale = F64(glass.width) / event.width
-  grain.patch_under(event.x * scale - F64(glass.face_left), event.y * scale - F64(glass.face_top))
+  Spot {
+    column: in_patches(event.x * scale - F64(glass.face_left)),
+    row: in_patches(event.y * scale - F64(glass.face_top)),
+  }
+}
+
+fn in_patches(pixels: F64) -> Int {
+  (pixels / F64(grain.patch_pixels)).floor().to_int_clamped(-1_000_000, 1_000_000)
 }
 
 // Marks that lie over the jar, and aren't part of its picture.
 view Overlay() {
+  // A brush can overhang the edge. The magnifier and a snack go to the nearest patch.
+  live center = if hands.tool is :wrap | :peel { hands.spot } else { hands.aim.spot() }
+
   <svg
     viewBox="{-glass.face_left} {-glass.face_top} {glass.width} {glass.height}"
     aria-hidden="true"
@@ -79,8 +89,8 @@ view Overlay() {
       <circle
         class="reach"
         class.pinned={hands.tool == :look}
-        cx={F64(hands.aim.column()) + 0.5}
-        cy={F64(hands.aim.row()) + 0.5}
+        cx={F64(@center.column) + 0.5}
+        cy={F64(@center.row) + 0.5}
         r={reach()}
       />
     </g>
