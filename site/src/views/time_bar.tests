@@ -1,5 +1,5 @@
 import test_tabs { css, wait }
-import ../page_helpers { drag_between, grow_for, hue_at, open_paused }
+import ../page_helpers { click_patch, drag_between, grow_for, hue_at, open_paused }
 
 with test_tabs
 
@@ -51,4 +51,20 @@ test "a time-lapse of one photo just stops" {
   tab.click("Play")
   wait(200ms)
   expect tab.is_visible("Play") and tab.texts(css(".day")) == ["Day 0"]
+}
+
+test "the time-lapse ends on the jar as it is, even if it was changed while paused" {
+  set_time_limit(2m)
+  tab = open_paused()
+  grow_for(tab, 1)
+  tab.click("Time-lapse")
+  tab.click("Back to the jar")
+  tab.click("All lamps: Red")
+  tab.click("Egg yolk")
+  click_patch(tab, 20, 50)
+  tab.click("Time-lapse")
+  expect tab.texts(css(".lamp"))[0] == "Daylight" and hue_at(tab, 20, 50) == :mud
+  wait(1s)
+  expect tab.is_visible("Play")
+  expect tab.texts(css(".lamp"))[0] == "Red" and hue_at(tab, 20, 50) == :pale
 }
