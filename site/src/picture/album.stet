@@ -31,8 +31,22 @@ pub fn Album.highlights(self, count: Int) -> List<Photo> {
 // Adds a photo, unless it's no later than the newest. A full album drops the photo round which the
 // least happened, so that the time-lapse hurries through quiet weeks and lingers on busy days.
 pub fn Album.add(edit self, take photo: Photo) {
-  claim @frames[0].photo == old @frames[0].photo
-  claim if photo.hour > old @newest().hour { @newest() == photo } else { identical(self, old self) }
+  claim if photo.hour >= old @newest().hour {
+    @newest() == photo
+  } else {
+    identical(self, old self)
+  }
+
+  claim if photo.hour != old @frames[0].photo.hour { @frames[0].photo == old @frames[0].photo }
+  claim @frames[0].photo.hour == old @frames[0].photo.hour
+
+  // It grows by one photo for each new hour until it's full, and until then it loses none.
+  claim @frames.size == min(old @frames.size + Int(photo.hour > old @newest().hour), max_photos)
+  claim if old @frames.size < max_photos {
+    every i in 0..old @frames.size {
+      @frames[i].photo == old @frames[i].photo or old @frames[i].photo.hour == photo.hour
+    }
+  }
 
   if photo.hour <= @newest().hour { return }
   if @frames.size == max_photos { @drop(dullest(@frames)) }
