@@ -28,8 +28,9 @@ pub fn Album.highlights(self, count: Int) -> List<Photo> {
   List.filled_by(count, i => @frames[i * (@frames.size - 1) / (count - 1)].photo)
 }
 
-// Adds a photo, unless it's no later than the newest. A full album drops the photo round which the
-// least happened, so that the time-lapse hurries through quiet weeks and lingers on busy days.
+// Adds a photo, unless it's earlier than the newest. It replaces one of the same hour, since a jar
+// can be changed while it's paused. A full album drops the photo round which the least happened, so
+// that the time-lapse hurries through quiet weeks and lingers on busy days.
 pub fn Album.add(edit self, take photo: Photo) {
   claim if photo.hour >= old @newest().hour {
     @newest() == photo
@@ -48,9 +49,14 @@ pub fn Album.add(edit self, take photo: Photo) {
     }
   }
 
-  if photo.hour <= @newest().hour { return }
-  if @frames.size == max_photos { @drop(dullest(@frames)) }
-  change = difference(@newest(), photo)
+  if photo.hour < @newest().hour { return }
+  if photo.hour == @newest().hour {
+    _ = @frames.pop()
+  } else if @frames.size == max_photos {
+    @drop(dullest(@frames))
+  }
+
+  change = if @frames.last() is some(last) { difference(last.photo, photo) } else { 0 }
   @frames.push(Frame { photo, change })
 }
 

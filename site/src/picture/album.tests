@@ -7,10 +7,12 @@ fn gray_photo(hour: Int, level: Int) -> Photo {
 
 fn hours(album: Album) -> List<Int> { album.frames.map(frame => Int(frame.photo.hour)) }
 
-test "a photo that's no later than the newest is left out" {
+test "a photo that's earlier than the newest is left out, and one of the same hour replaces it" {
   var album = Album(gray_photo(0, 0))
-  for hour in [0, 6, 6, 3, 12] { album.add(gray_photo(hour, 0)) }
+  for i, hour in [0, 6, 6, 3, 12] { album.add(gray_photo(hour, i + 1)) }
   expect hours(album) == [0, 6, 12]
+  expect album.frames.map(frame => Int(frame.photo.colors[0])) == [1, 3, 5]
+  expect album.frames.map(frame => frame.change / (patch_count * 3)) == [0, 2, 2]
 }
 
 test "a full album keeps its ends and its busy spell, and thins out the quiet ones" {
