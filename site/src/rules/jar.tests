@@ -16,6 +16,17 @@ pub fn with_bubble(take jar: Jar, bubble: Bubble) -> Jar {
   jar
 }
 
+// Gives each species in turn a band of full colonies, with this many patches.
+pub fn with_bands(take jar: Jar, sizes: [Int]) -> Jar {
+  var first = 0
+  for kind, size in sizes {
+    for patch in first..first + size { jar.life[kind][patch] = 255 }
+    first += size
+  }
+
+  jar
+}
+
 // The species that lead most of a row, from the top, with no repeats.
 fn bands(jar: Jar) -> List<Species> {
   var found = List<Species>()

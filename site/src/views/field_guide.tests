@@ -1,6 +1,6 @@
 import test_tabs { BrowserTab, css }
 import ../page_helpers { click_patch, grow_for }
-import ../rules/jar { Jar, after_days }
+import ../rules/jar { Jar, after_days, with_bands }
 import ../state/saving { open_with_jar }
 
 with test_tabs
@@ -35,4 +35,12 @@ test "one helping of paper brings back a starved jar's green band" {
   click_patch(tab, 27, 72)
   grow_for(tab, 20)
   expect not tab.is_visible(warning) and share_of(tab, :green) > 10
+}
+
+test "every share reads 10% just when the rainbow is grown" {
+  // A tenth of the jar is 486 patches.
+  (cream, share, score) = each((485, 9, "99%"), (486, 10, "100%"))
+  tab = open_with_jar(with_bands(Jar(1), [486, 486, cream, 486, 486, 486]))
+  expect Species.all.map(kind => share_of(tab, kind)) == [10, 10, share, 10, 10, 10]
+  expect tab.texts(css(".score")) == [score]
 }
