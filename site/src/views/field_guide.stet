@@ -44,7 +44,8 @@ table describe(outlook: Outlook) -> Text {
 }
 
 pub view FieldGuide() {
-  live shares = survey.coverage(shelf.current)
+  // They're rounded down, so that a share never looks enough for the rainbow when it isn't.
+  live shares = survey.coverage(shelf.current).map(share => share.floor())
 
   <section>
     <h2>"Microbes" <span>"Share of jar · at the magnifier"</span></h2>
