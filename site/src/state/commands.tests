@@ -53,3 +53,18 @@ test "each shortcut does what the help says" {
   tab.click("Close")
   expect not tab.is_visible(role(:dialog, "How it works"))
 }
+
+test "a long line that's drawn with the keyboard is one step to undo" {
+  set_time_limit(2m)
+  tab = open_paused()
+  tab.focus(css("canvas"))
+  tab.key_down("shift")
+  for key in ["left", "down"] {
+    for _ in 0..27 { tab.press(key) }
+  }
+
+  tab.key_up("shift")
+  expect hue_at(tab, 15, 45) == :silver
+  tab.click("Undo")
+  expect tab.is_disabled("Peel all") and tab.is_disabled("Undo")
+}
