@@ -1,5 +1,6 @@
-import test_tabs { css, role }
-import ../page_helpers { hue_at, open_paused, point_at_patch }
+import test_tabs { BrowserTab, css, role }
+import ../page_helpers { drag_between, hue_at, open_paused, point_at_patch }
+import ./saving { jar_in }
 
 with test_tabs
 
@@ -67,4 +68,38 @@ test "a long line that's drawn with the keyboard is one step to undo" {
   expect hue_at(tab, 15, 45) == :silver
   tab.click("Undo")
   expect tab.is_disabled("Peel all") and tab.is_disabled("Undo")
+}
+
+type Drawing = by_mouse | by_keys | by_keys_until_the_focus_goes
+
+fn draw(tab: BrowserTab, way: Drawing, row: Int) {
+  if way == :by_mouse { return drag_between(tab, (10, row), (13, row)) }
+  point_at_patch(tab, 10, row)
+  tab.focus(css("canvas"))
+  tab.key_down("shift")
+  for _ in 0..3 { tab.press("right") }
+  if way == :by_keys_until_the_focus_goes { tab.focus("Wrap") }
+  tab.key_up("shift")
+}
+
+test "however two strokes are drawn, each covers the same glass and is one step to undo" {
+  set_time_limit(3m)
+  tab = open_paused()
+  draw(tab, :by_mouse, 30)
+  one_stroke = jar_in(tab).lighting.foil
+  draw(tab, :by_mouse, 60)
+  two_strokes = jar_in(tab).lighting.foil
+  for _ in 0..2 { tab.click("Undo") }
+
+  for first in Drawing.all {
+    for second in Drawing.all {
+      draw(tab, first, 30)
+      draw(tab, second, 60)
+      expect jar_in(tab).lighting.foil == two_strokes
+      tab.click("Undo")
+      expect jar_in(tab).lighting.foil == one_stroke
+      tab.click("Undo")
+      expect tab.is_disabled("Peel all") and tab.is_disabled("Undo")
+    }
+  }
 }
