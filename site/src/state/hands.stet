@@ -97,12 +97,19 @@ pub fn use_tool() {
   release(keyboard)
 }
 
-// Moves the magnifier by one patch, and perhaps the brush with it.
+// Moves the magnifier by one patch, and perhaps the brush with it. The brush stays down until it's
+// lifted, so that a line is one step to undo.
 pub fn nudge(right: Int, down: Int, is_brushing: Bool) {
-  if is_brushing and @tool is :wrap | :peel { press(keyboard, @aim.spot()) }
+  if not is_brushing {
+    lift_keyboard_brush()
+  } else if @stroke is none and @tool is :wrap | :peel {
+    press(keyboard, @aim.spot())
+  }
+
   move_to(keyboard, grid.nearest_patch(@aim.column() + right, @aim.row() + down).spot())
-  release(keyboard)
 }
+
+pub fn lift_keyboard_brush() { cancel(keyboard) }
 
 fn end_stroke() {
   ended = @stroke.take() else return

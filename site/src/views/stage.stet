@@ -58,6 +58,8 @@ view JarCanvas() {
     on.pointerup={hands.release(event.id)}
     on.pointercancel={hands.cancel(event.id)}
     on.keydown={commands.press_on_jar(event)}
+    on.keyup={if not event.shift { hands.lift_keyboard_brush() }}
+    on.blur={hands.lift_keyboard_brush()}
   ></canvas>
 }
 
