@@ -1,5 +1,7 @@
 import test_tabs { BrowserTab, css }
-import ../page_helpers { grow_for, hue_at, open_paused }
+import ../page_helpers { click_patch, drag_between, grow_for, hue_at, open_paused }
+import ../rules/jar { Jar, after_days }
+import ../state/saving { open_with_jar }
 
 with test_tabs
 
@@ -38,4 +40,19 @@ test "a stencil can be undone, and its outline can be hidden" {
   expect tab.is_disabled("Wrap all")
   tab.click("Outline")
   expect tab.count(css(".outline")) == 0
+}
+
+test "following the advice grows a rainbow in a jar whose green has hidden its black" {
+  set_time_limit(5m)
+  tab = open_with_jar(after_days(Jar(4), 200))
+  tab.set_frame_rate(4)
+  expect tab.texts(css("li.microbe-black .share")) == ["0%"]
+  expect tab.has_text(css(".brief"), "oxygen tablets")
+  expect tab.has_text(css(".brief"), "wrap the bottom")
+  tab.click("Broad brush")
+  drag_between(tab, (0, 85), (53, 85))
+  tab.click("Oxygen tablet")
+  for column in [14, 40] { click_patch(tab, column, 48) }
+  grow_for(tab, 14)
+  expect status(tab) == ["100%", "Grown! Watch the time-lapse."]
 }
