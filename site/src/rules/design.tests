@@ -41,3 +41,25 @@ test "a small part counts as much as a large one, and an empty design is always 
   design[patch_at(27, 3)] = :black
   expect likeness(design, jar) == 75
 }
+
+test "each project's advice still works on day 200" {
+  set_time_limit(5m)
+  aged = after_days(Jar(u32(each(1, 4))), 200)
+
+  var rainbow = copy aged
+  rainbow.set_foil(List.filled_by(patch_count, patch => Patch(patch).row() >= 78))
+  expect rainbow.bury(:tablet, patch_at(14, 48)) and rainbow.bury(:tablet, patch_at(40, 48))
+  expect rainbow_progress(after_days(rainbow, 14)) == 100
+
+  var scene = copy aged
+  scene.set_foil(stencil(landscape()))
+  scene.set_lamp(2, :amber)
+  scene.set_lamp(3, :red)
+  expect scene.bury(:tablet, patch_at(sun_column, sun_row))
+  expect likeness(landscape(), after_days(scene, 28)) >= good_likeness
+
+  var lettered = copy aged
+  lettered.set_foil(stencil(initial(:a)))
+  for tier in 0..5 { lettered.set_lamp(tier, :amber) }
+  expect likeness(initial(:a), after_days(lettered, 14)) >= good_likeness
+}
