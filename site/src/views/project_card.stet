@@ -8,7 +8,7 @@ import ../rules/species { Species }
 import ../state/project { Project }
 
 table advice(chosen: Project) -> Text {
-  :rainbow   => "Get all six microbes to {rainbow_share}% of the jar at once. Cream is the shy one: try oxygen tablets."
+  :rainbow   => "Get all six microbes to {rainbow_share}% of the jar at once. Cream is the shy one: try oxygen tablets. If green hides black, wrap the bottom."
   :landscape => "Wrap the mountains. Turn the third lamp amber and the fourth red. Bury an oxygen tablet for the sun."
   :initial   => "Wrap everything round the letter, turn the lamps amber, and wait a week or two."
 }
