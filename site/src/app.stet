@@ -20,6 +20,9 @@ import ./views/toolbox { FoilTools, SnackTools }
 // No handler fills a new jar without asking first.
 claim before shelf.fill_new_jar() { dialog.confirm returned true }
 
+// Nothing else replaces the jar, but for reading the saved one.
+claim never uses shelf.put_up except [shelf.fill_new_jar, saving.restore]
+
 view Page() {
   <main class="bench dark" on.keydown={commands.press(event)}>
     <header class="title">
