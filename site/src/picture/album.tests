@@ -29,3 +29,13 @@ test "the highlights run from the first photo to the newest" {
   for hour in 1..=20 { album.add(gray_photo(hour, 0)) }
   expect album.highlights(5).map(photo => photo.hour) == [0, 5, 10, 15, 20]
 }
+
+test "a saved album is read back as it was, but not if it's empty or out of order" {
+  var album = Album(gray_photo(0, 0))
+  album.add(gray_photo(6, 1))
+  expect bytes.try_decode<Album>(bytes.encode(album)) == album
+  album.frames.swap(0, 1)
+  expect bytes.try_decode<Album>(bytes.encode(album)) is none
+  album.frames.clear()
+  expect bytes.try_decode<Album>(bytes.encode(album)) is none
+}
