@@ -1,5 +1,5 @@
 import random
-import test_tabs { BrowserTab, css, open_blank_tab, open_tab, wait }
+import test_tabs { BrowserTab, becomes_true, css, open_blank_tab, open_tab, wait }
 import ../page_helpers { click_patch, grow_for, hue_at, open_paused, wait_until_ready }
 import ../picture/album { max_photos }
 import ../picture/photo { Photo }
@@ -318,6 +318,22 @@ test "it's reported if nothing will be saved because an unreadable jar can't be 
   tab.set_storage_full(true)
   reload(tab)
   expect tab.is_visible(not_saving) and tab.stored_file(storage_key)?.text() == "mud"
+}
+
+test "a jar that stood in for one that couldn't be read gives way once it can be" {
+  set_time_limit(2m)
+  tab = open_paused()
+  wait(5s)
+  tab.store_file(storage_key, "mud".bytes)
+  tab.set_storage_full(true)
+  reload(tab)
+  tab.set_storage_full(false)
+  tab.store_file(storage_key, bytes.encode(saved_with(after_days(Jar(1), 2))))
+  tab.store(:local, turn.turn_key, "another")
+  expect becomes_true(1s, () => tab.is_visible("Tend it here"))
+  tab.store(:local, turn.turn_key, none)
+  come_to(tab)
+  expect tab.texts(css(".day")) == ["Day 2"] and not tab.is_visible(not_saving)
 }
 
 test "whatever was stored and whenever the disk fills, a change is saved or a warning shows" {
