@@ -123,8 +123,9 @@ fn newer_parting_copy(filed_stamp: Int?) -> Saved? {
   parting
 }
 
+// A jar that mayn't be saved gets no stamp, so that it never counts as later than the stored one.
 task notice_changes {
-  run while @is_ready
+  run while @is_ready and @is_allowed
   restart on shelf.revision, shelf.is_paused, project.chosen, project.letter
 
   // The time puts two tabs' changes in order. A stamp rises even if the clock is set back.
