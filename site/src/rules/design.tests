@@ -2,6 +2,15 @@
 import ./grid { patch_at }
 import ./jar { after_days }
 
+// The landscape's score, four weeks after its advice is followed.
+pub fn landscape_score(take jar: Jar) -> Percent {
+  jar.set_foil(stencil(landscape()))
+  jar.set_lamp(2, :amber)
+  jar.set_lamp(3, :red)
+  expect jar.bury(:tablet, patch_at(sun_column, sun_row))
+  likeness(landscape(), after_days(jar, 28))
+}
+
 test "an initial grows behind its stencil, under amber lamps" {
   set_time_limit(2m)
   (seed, letter) = each((1, Letter.a), (2, Letter.m), (3, Letter.i))
@@ -51,12 +60,7 @@ test "each project's advice still works on day 200" {
   expect rainbow.bury(:tablet, patch_at(14, 48)) and rainbow.bury(:tablet, patch_at(40, 48))
   expect rainbow_progress(after_days(rainbow, 14)) == 100
 
-  var scene = copy aged
-  scene.set_foil(stencil(landscape()))
-  scene.set_lamp(2, :amber)
-  scene.set_lamp(3, :red)
-  expect scene.bury(:tablet, patch_at(sun_column, sun_row))
-  expect likeness(landscape(), after_days(scene, 28)) >= good_likeness
+  expect landscape_score(aged) >= good_likeness
 
   var lettered = copy aged
   lettered.set_foil(stencil(initial(:a)))

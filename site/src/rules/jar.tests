@@ -6,6 +6,12 @@ pub fn after_days(take jar: Jar, days: Int) -> Jar {
   jar
 }
 
+// Buries this many of a snack, evenly along a row.
+pub fn with_snacks(take jar: Jar, snack: Snack, count: Int, row: Int) -> Jar {
+  for i in 0..count { expect jar.bury(snack, patch_at((2 * i + 1) * columns / (2 * count), row)) }
+  jar
+}
+
 pub fn without_paper(take jar: Jar) -> Jar {
   for edit here in jar.sediment { here.paper = 0 }
   jar

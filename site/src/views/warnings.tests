@@ -1,7 +1,8 @@
+import random
 import test_tabs { BrowserTab, css }
 import ../page_helpers { wait_until_ready }
-import ../rules/grid { patch_at }
-import ../rules/jar { Jar, after_days }
+import ../rules/design { good_likeness, landscape_score }
+import ../rules/jar { Jar, after_days, with_snacks }
 import ../rules/survey
 import ../state/saving { open_with_jar }
 
@@ -14,14 +15,37 @@ fn total(tab: BrowserTab) -> Int {
   shown.replace(",", "").replace(" units", "").to_int() else panic("that isn't a number")
 }
 
+// A jar on day 74, which had its eggs in the deep mud on day 14.
+fn after_eggs(seed: u32, eggs: Int) -> Jar {
+  after_days(with_snacks(after_days(Jar(seed), 14), :egg, eggs, 76), 60)
+}
+
 test "two eggs bring the sulfur warning, and it outlasts a reload" {
   set_time_limit(3m)
-  var jar = after_days(Jar(1), 14)
-  for column in [18, 36] { expect jar.bury(:egg, patch_at(column, 76)) }
-  tab = open_with_jar(after_days(jar, 60))
+  tab = open_with_jar(after_eggs(1, 2))
   expect tab.is_visible(too_rich)
   expect total(tab) == survey.count_sulfur(Jar(1)).total() + 840_000
   tab.reload()
   wait_until_ready(tab)
   expect tab.is_visible(too_rich)
+}
+
+// How many nails a keeper tries, and where.
+type Cure = nothing | too_few | near_the_top | in_the_deep_mud | along_the_bottom
+
+test "after eggs and any try at a cure, the page warns just when the landscape won't grow" {
+  set_time_limit(5m)
+  (draw, cure) = (each(1, 2), each(Cure.all))
+  var rng = random.new(draw * 10 + Int(cure))
+  eggs = 3 + rng.below(10)
+  (nails, row) = match cure {
+    :nothing => (0, 76)
+    :too_few => (eggs / 4, 76)
+    :near_the_top => (eggs * 2, 14 + rng.below(5))
+    :in_the_deep_mud => (eggs + 3, 66 + rng.below(15))
+    :along_the_bottom => (eggs + 3, 84 + rng.below(6))
+  }
+
+  jar = after_days(with_snacks(after_eggs(u32(rng.below(1000)), eggs), :nail, nails, row), 30)
+  expect open_with_jar(jar).is_visible(too_rich) == (landscape_score(jar) < good_likeness)
 }
