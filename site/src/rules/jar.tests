@@ -8,7 +8,10 @@ pub fn after_days(take jar: Jar, days: Int) -> Jar {
 
 // Buries this many of a snack, evenly along a row.
 pub fn with_snacks(take jar: Jar, snack: Snack, count: Int, row: Int) -> Jar {
-  for i in 0..count { expect jar.bury(snack, patch_at((2 * i + 1) * columns / (2 * count), row)) }
+  for i in 0..count {
+    expect jar.bury(snack, patch_at((2 * i + 1) * columns / (2 * count), row))
+  }
+
   jar
 }
 

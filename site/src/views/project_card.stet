@@ -6,6 +6,7 @@ import ../rules/grid { columns }
 import ../rules/letters { Letter }
 import ../rules/species { Species }
 import ../state/project { Project }
+import ./warnings { Warnings }
 
 table advice(chosen: Project) -> Text {
   :rainbow   => "Get all six microbes to {rainbow_share}% of the jar at once. Cream is the shy one: try oxygen tablets. If green hides black, wrap the bottom."
@@ -31,7 +32,7 @@ pub view ProjectCard() {
         <p class="hint">{advice(project.chosen)}</p>
       </div>
       if project.goal is not none { <StencilControls/> }
-      <Progress/>
+      <div><Warnings/><Progress/></div>
     </tabs.Panel>
   </section>
 }

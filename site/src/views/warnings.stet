@@ -1,0 +1,14 @@
+// What's wrong with the jar as a whole, which would keep a picture from growing.
+import ../rules/survey
+import ../state/shelf
+
+pub view Warnings() {
+  // With the seed apart, the first sulfur is counted once for each jar, and not every hour.
+  live seed = shelf.current.seed
+  live first_sulfur = survey.first_sulfur(@seed)
+  live is_too_rich = survey.is_too_rich(shelf.current, @first_sulfur)
+
+  <p class="jar-warning" role="status">
+    if @is_too_rich { "The jar has too much sulfur. Bury a nail." }
+  </p>
+}
