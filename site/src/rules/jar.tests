@@ -15,6 +15,11 @@ pub fn with_snacks(take jar: Jar, snack: Snack, count: Int, row: Int) -> Jar {
   jar
 }
 
+// A jar on day 74, which had its eggs in the deep mud on day 14.
+pub fn after_eggs(seed: u32, eggs: Int) -> Jar {
+  after_days(with_snacks(after_days(Jar(seed), 14), :egg, eggs, 76), 60)
+}
+
 pub fn without_paper(take jar: Jar) -> Jar {
   for edit here in jar.sediment { here.paper = 0 }
   jar

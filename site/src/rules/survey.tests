@@ -1,4 +1,5 @@
-import ./jar { after_days }
+import ./design { good_likeness, landscape_score }
+import ./jar { after_days, after_eggs, with_snacks }
 
 test "a new jar has no color, and a grown one is nearly all color" {
   expect coverage(Jar(1)) == List.filled(6, 0.0)
@@ -59,4 +60,70 @@ test "a neglected jar warns a month before any band fades, and paper brings them
   expect coverage(jar).sum() > 80.0
   jar = after_days(jar, 50)
   expect coverage(jar).all(share => share > 3.0) and not is_hungry(jar)
+}
+
+fn is_warned_of_sulfur(jar: Jar) -> Bool { is_too_rich(jar, first_sulfur(jar.seed)) }
+
+// Of the first 20,000 jars, these begin with the least sulfur and the most.
+const poorest = 15_312
+const richest = 19_933
+
+test "the second egg brings the sulfur warning, however much the jar began with" {
+  (seed, eggs) = (each(1, poorest, richest), each(0..4))
+  expect is_warned_of_sulfur(with_snacks(Jar(u32(seed)), :egg, eggs, 76)) == (eggs >= 2)
+}
+
+test "a nail beside each of two eggs clears the warning, and the landscape then grows" {
+  set_time_limit(3m)
+  var jar = after_eggs(u32(each(2, poorest, richest)), 2)
+  expect is_warned_of_sulfur(jar) and landscape_score(jar) < good_likeness
+  jar = after_days(with_snacks(jar, :nail, 2, 79), 30)
+  expect not is_warned_of_sulfur(jar) and landscape_score(jar) >= good_likeness
+  expect count_sulfur(jar).total() == first_sulfur(jar.seed) + 840_000
+  expect is_warned_of_sulfur(with_snacks(jar, :egg, 1, 76))
+}
+
+test "twelve eggs need more than one nail, and fifteen let an initial grow" {
+  set_time_limit(3m)
+  (seed, upper_row, lower_row) = each((1, 68, 80), (2, 76, 84), (3, 82, 87))
+  var jar = after_days(with_snacks(after_eggs(u32(seed), 12), :nail, 1, 76), 30)
+  expect is_warned_of_sulfur(jar)
+  jar = after_days(with_snacks(with_snacks(jar, :nail, 7, upper_row), :nail, 7, lower_row), 30)
+  expect not is_warned_of_sulfur(jar)
+  jar.set_foil(design.stencil(design.initial(:r)))
+  for tier in 0..5 { jar.set_lamp(tier, :amber) }
+  expect design.likeness(design.initial(:r), after_days(jar, 28)) >= good_likeness
+}
+
+test "the sulfur warning goes once, and comes back once as the iron sulfide weathers" {
+  set_time_limit(3m)
+  var jar = with_snacks(after_eggs(1, 2), :nail, 2, 79), changes = 0, is_shown = true
+  began_with = first_sulfur(1)
+  for _ in 0..180 * 24 {
+    jar.pass_hour()
+    if is_too_rich(jar, began_with) != is_shown {
+      (changes, is_shown) = (changes + 1, not is_shown)
+    }
+  }
+
+  expect changes == 2
+}
+
+type Shade = bare | wrapped | unlit
+
+test "in 300 days with no egg, a jar never has too much sulfur" {
+  set_time_limit(5m)
+  var jar = Jar(richest)
+  match each(Shade.all) {
+    :bare => {}
+    :wrapped => jar.set_foil(List.filled(patch_count, true))
+    :unlit => {
+      for tier in 0..5 { jar.set_lamp(tier, :off) }
+    }
+  }
+
+  for _ in 0..300 {
+    jar = after_days(jar, 1)
+    expect not is_warned_of_sulfur(jar)
+  }
 }

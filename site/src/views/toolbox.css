@@ -39,6 +39,6 @@
 .snacks button { justify-content: start }
 
 /* The hint changes with the snack, so it keeps room for the longest. */
-.snacks + .hint { min-height: 2.8em }
+.snacks + .hint { min-height: 4.2em }
 
 .hunger { color: var(--primary-text) }

@@ -89,9 +89,9 @@ table icon_of(snack: Snack) -> icons.Drawing {
 }
 
 table effect(snack: Snack) -> Text {
-  :egg    => "Adds {snack.sulfur.with_commas()} units of sulfur. It raises a green bloom in purple mud, or a black one in green."
+  :egg    => "Adds {snack.sulfur.with_commas()} units of sulfur. It raises a green bloom in purple mud, or a black one in green. A few will crowd out the pictures."
   :paper  => "Feeds the black microbes for months, and sends up bubbles that stir the layers."
-  :nail   => "Locks sulfide away, which opens a purple eye in green mud."
+  :nail   => "Locks sulfide away, which opens a purple eye in green mud. Buried deep, it's the cure for too many eggs."
   :tablet => "Seeps oxygen for weeks, and grows a sun of rust ringed with cream."
 }
 

@@ -1,8 +1,8 @@
 import random
 import test_tabs { BrowserTab, css }
-import ../page_helpers { wait_until_ready }
+import ../page_helpers { click_patch, grow_for, open_paused, wait_until_ready }
 import ../rules/design { good_likeness, landscape_score }
-import ../rules/jar { Jar, after_days, with_snacks }
+import ../rules/jar { Jar, after_days, after_eggs, with_snacks }
 import ../rules/survey
 import ../state/saving { open_with_jar }
 
@@ -15,11 +15,6 @@ fn total(tab: BrowserTab) -> Int {
   shown.replace(",", "").replace(" units", "").to_int() else panic("that isn't a number")
 }
 
-// A jar on day 74, which had its eggs in the deep mud on day 14.
-fn after_eggs(seed: u32, eggs: Int) -> Jar {
-  after_days(with_snacks(after_days(Jar(seed), 14), :egg, eggs, 76), 60)
-}
-
 test "two eggs bring the sulfur warning, and it outlasts a reload" {
   set_time_limit(3m)
   tab = open_with_jar(after_eggs(1, 2))
@@ -28,6 +23,41 @@ test "two eggs bring the sulfur warning, and it outlasts a reload" {
   tab.reload()
   wait_until_ready(tab)
   expect tab.is_visible(too_rich)
+}
+
+test "nails clear the sulfur warning in time, and leave the total as it was" {
+  set_time_limit(3m)
+  tab = open_with_jar(after_eggs(1, 2))
+  tab.set_frame_rate(4)
+  before = total(tab)
+  tab.click("Iron nail")
+  for column in [16, 43] { click_patch(tab, column, 76) }
+  expect tab.is_visible(too_rich)
+  grow_for(tab, 30)
+  expect not tab.is_visible(too_rich) and total(tab) == before
+}
+
+test "no egg is refused while the warning shows, and a new jar has no warning" {
+  set_time_limit(2m)
+  tab = open_paused()
+  before = total(tab)
+  tab.click("Egg yolk")
+  for eggs in 1..=12 {
+    click_patch(tab, eggs * 4, 76)
+    expect total(tab) == before + eggs * 420_000 and tab.is_visible(too_rich) == (eggs >= 2)
+  }
+
+  tab.click("New jar")
+  tab.click("Fill a new jar")
+  expect not tab.is_visible(too_rich)
+}
+
+test "the egg says that it crowds out the pictures, and the nail that it's the cure" {
+  tab = open_paused()
+  tab.click("Egg yolk")
+  expect tab.has_text(css(".snacks + .hint"), "A few will crowd out the pictures.")
+  tab.click("Iron nail")
+  expect tab.has_text(css(".snacks + .hint"), "it's the cure for too many eggs.")
 }
 
 // How many nails a keeper tries, and where.
