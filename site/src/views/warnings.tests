@@ -9,6 +9,7 @@ import ../state/saving { open_with_jar }
 with test_tabs
 
 const too_rich = "The jar has too much sulfur. Bury a nail."
+const hungry = "The jar is hungry. Bury some paper."
 
 fn total(tab: BrowserTab) -> Int {
   shown = tab.texts(css(".total"))[0]
@@ -78,4 +79,11 @@ test "after eggs and any try at a cure, the page warns just when the landscape w
 
   jar = after_days(with_snacks(after_eggs(u32(rng.below(1000)), eggs), :nail, nails, row), 30)
   expect open_with_jar(jar).is_visible(too_rich) == (landscape_score(jar) < good_likeness)
+}
+
+test "a jar that's too hungry for a landscape on day 220 says so" {
+  set_time_limit(3m)
+  jar = after_days(Jar(4), 220)
+  expect landscape_score(jar) < good_likeness
+  expect open_with_jar(jar).is_visible(hungry)
 }
