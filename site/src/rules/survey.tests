@@ -127,3 +127,17 @@ test "in 300 days with no egg, a jar never has too much sulfur" {
     expect not is_warned_of_sulfur(jar)
   }
 }
+
+test "hunger is announced between days 160 and 210, while the landscape can still be grown" {
+  set_time_limit(5m)
+
+  // Of the first 20,000 jars, the last two here begin with the least paper and the most.
+  var jar = Jar(each(1, 2, 3, 4, 4422, 12_707))
+  while not is_hungry(jar) { jar.pass_hour() }
+
+  // Those who began just before the warning aren't let down, and nor are those who heed it.
+  expect landscape_score(jar) >= good_likeness
+  fed = with_snacks(jar, :paper, 1, 76)
+  expect not is_hungry(fed) and landscape_score(fed) >= good_likeness
+  expect 160 <= jar.day() < 210
+}
