@@ -107,8 +107,9 @@ pub fn count_sulfur(jar: Jar) -> SulfurCount {
   count
 }
 
-// With less paper than this, the black microbes slow down, and then the bands begin to fade.
-const least_paper = 600_000
+// With less paper than this, the black microbes will soon be too slow to finish a picture. The
+// bands themselves fade months later.
+const least_paper = 1_300_000
 
 pub fn is_hungry(jar: Jar) -> Bool { jar.sediment.sum(mud => mud.paper) < least_paper }
 

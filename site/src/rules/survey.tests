@@ -48,7 +48,7 @@ test "a neglected jar warns a month before any band fades, and paper brings them
     jar = after_days(jar, 1)
     if is_hungry(jar) { days_warned += 1 } else { expect days_warned == 0 }
     if days_warned <= 30 { expect faded(jar) == [] }
-    if jar.day() == 200 { expect not is_hungry(jar) }
+    if jar.day() == 159 { expect not is_hungry(jar) }
     if jar.day() == 270 { expect is_hungry(jar) and coverage(jar).sum() > 90.0 }
   }
 

@@ -20,7 +20,7 @@ fn open_aged(days: Int) -> BrowserTab {
 
 test "an aging jar asks for paper while its bands still show" {
   set_time_limit(3m)
-  tab = open_aged(252)
+  tab = open_aged(186)
   expect not tab.is_visible(warning)
   grow_for(tab, 4)
   expect tab.is_visible(warning)
