@@ -2,7 +2,7 @@
   display: grid;
   gap: 0.55rem;
   margin: 0;
-  padding: 0.6rem 0 0;
+  padding: 0.3rem 0 0;
 }
 
 .brief {

@@ -40,5 +40,3 @@
 
 /* The hint changes with the snack, so it keeps room for the longest. */
 .snacks + .hint { min-height: 4.2em }
-
-.hunger { color: var(--primary-text) }

@@ -3,7 +3,6 @@ import icons { Icon }
 import ../rules/brush { Brush }
 import ../rules/grid { patch_count }
 import ../rules/snack { Snack }
-import ../rules/survey
 import ../state/hands { Tool }
 import ../state/shelf
 
@@ -57,15 +56,8 @@ pub view FoilTools() {
 }
 
 pub view SnackTools() {
-  live is_hungry = survey.is_hungry(shelf.current)
-
   <section>
-    <h2>
-      "Snacks"
-      <span class="hunger" role="status">
-        if @is_hungry { "The jar is hungry. Bury some paper." }
-      </span>
-    </h2>
+    <h2>"Snacks"</h2>
     <div class="snacks">
       for snack in Snack.all {
         <ToolButton tool={:bury(snack)} icon={icon_of(snack)} label={snack.label}/>

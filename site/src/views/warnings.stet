@@ -7,8 +7,13 @@ pub view Warnings() {
   live seed = shelf.current.seed
   live first_sulfur = survey.first_sulfur(@seed)
   live is_too_rich = survey.is_too_rich(shelf.current, @first_sulfur)
+  live is_hungry = survey.is_hungry(shelf.current)
 
+  // Each has a status of its own that's always there, so a screen reader says it once as it comes.
   <p class="jar-warning" role="status">
     if @is_too_rich { "The jar has too much sulfur. Bury a nail." }
+  </p>
+  <p class="jar-warning" role="status">
+    if @is_hungry { "The jar is hungry. Bury some paper." }
   </p>
 }

@@ -1,5 +1,5 @@
 import random
-import test_tabs { BrowserTab, css }
+import test_tabs { BrowserTab, css, role }
 import ../page_helpers { click_patch, grow_for, open_paused, wait_until_ready }
 import ../rules/design { good_likeness, landscape_score }
 import ../rules/jar { Jar, after_days, after_eggs, with_snacks }
@@ -86,4 +86,55 @@ test "a jar that's too hungry for a landscape on day 220 says so" {
   jar = after_days(Jar(4), 220)
   expect landscape_score(jar) < good_likeness
   expect open_with_jar(jar).is_visible(hungry)
+}
+
+fn rich_and_hungry() -> Jar {
+  var jar = after_eggs(1, 6)
+  while not survey.is_hungry(jar) { jar.pass_hour() }
+  jar
+}
+
+fn is_in_window(tab: BrowserTab, target: Str, width: Int, height: Int) -> Bool {
+  box = tab.bounding_box(target)
+  0.0 <= box.x
+    and box.x + box.width <= F64(width)
+    and 0.0 <= box.y
+    and box.y + box.height <= F64(height)
+    and not tab.overflows_horizontally(target)
+}
+
+test "both warnings can be read with any project's score, on a laptop and on a phone" {
+  set_time_limit(3m)
+  tab = open_with_jar(rich_and_hungry())
+  tab.click("Egg yolk")
+  for (width, height) in [(1366, 820), (390, 800)] {
+    tab.resize(width, height)
+    for project in ["Rainbow", "Landscape", "Initial"] {
+      tab.click(project)
+      tab.scroll_by(css(".score"), 0.0, -5000.0)
+
+      // A laptop needs no scrolling at all, and a phone just enough to reach the score.
+      if width == 390 {
+        score = tab.bounding_box(css(".score"))
+        tab.scroll_by(css("h1"), 0.0, score.y + score.height + 2.0 - F64(height))
+      }
+
+      for target in [css(".score"), css("p", text: too_rich), css("p", text: hungry)] {
+        expect is_in_window(tab, target, width, height)
+      }
+    }
+  }
+}
+
+test "each warning has a status to itself, and paper clears only the one for hunger" {
+  set_time_limit(3m)
+  tab = open_with_jar(rich_and_hungry())
+  statuses = tab.count(role(:status))
+  expect tab.texts(role(:status)).has(too_rich) and tab.texts(role(:status)).has(hungry)
+  tab.click("Paper")
+  click_patch(tab, 27, 76)
+  expect tab.is_visible(too_rich) and not tab.is_visible(hungry)
+
+  // A status that came with its text wouldn't be announced, so the empty one has to stay.
+  expect tab.count(role(:status)) == statuses
 }
