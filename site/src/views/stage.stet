@@ -45,6 +45,17 @@ view JarCanvas() {
     artist.paint(lapse.shown, if lapse.is_open { [] } else { shelf.current.bubbles }, @foil_opacity)
   }
 
+  // A browser may never report a mouse's release, so a move without its button ends the gesture.
+  // This hears a move anywhere on the page, and before the canvas does.
+  task notice_lost_release {
+    document.on_pointermove(
+      move => if move.pointer_type == "mouse" and move.buttons & 1 == 0 {
+        hands.cancel(move.pointer_id)
+      },
+      capture: true,
+    )
+  }
+
   <canvas
     width={glass.width * @sharpness}
     height={glass.height * @sharpness}
