@@ -7,6 +7,7 @@ import ./growth { Life, crumbs_have_spores, follows_rules }
 import ./light { Foil, Lamp, Lighting, Tier, tier_count }
 import ./luck { Luck }
 import ./mud { Mud, Sediment, crumb_count, have_same_crumbs }
+import ./recipe { Recipe, usual_recipe }
 import ./seepage
 import ./snack { Snack, piece_count, piece_offsets }
 import ./species { Species, species_count }
@@ -35,9 +36,9 @@ pub type Jar {
 
 pub Jar is Bytes
 
-pub fn Jar.new(seed: u32) -> Jar {
+pub fn Jar.new(seed: u32, recipe: Recipe = usual_recipe) -> Jar {
   ground = terrain.from_seed(seed)
-  sediment = filling.fresh_sediment(luck.mix(seed, -1), ground)
+  sediment = filling.fresh_sediment(luck.mix(seed, -1), ground, recipe)
   life = filling.spores(sediment)
   Jar { seed, hour: 0, terrain: ground, sediment, life, lighting: Lighting {}, bubbles: [] }
 }

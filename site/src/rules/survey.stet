@@ -113,24 +113,25 @@ const least_paper = 1_300_000
 
 pub fn is_hungry(jar: Jar) -> Bool { jar.sediment.sum(mud => mud.paper) < least_paper }
 
-// The sulfur that a jar began with. It isn't saved, since it follows from the seed.
-pub fn first_sulfur(seed: u32) -> Int { count_sulfur(Jar(seed)).total() }
+// The sulfur that this mud begins with if it has a little egg. Any more counts as added, whatever
+// the jar's own recipe was.
+pub fn usual_sulfur(seed: u32) -> Int { count_sulfur(Jar(seed)).total() }
 
 // Whether more than one egg's worth of added sulfur is still loose, which spoils the pictures.
-pub fn is_too_rich(jar: Jar, began_with: Int) -> Bool {
+pub fn is_too_rich(jar: Jar, usual: Int) -> Bool {
   count = count_sulfur(jar)
 
   // Nails can use up the sulfide round them. Deep down, their spare iron then locks any that
   // comes, so it counts too. Higher up, it seldom meets the eggs' sulfide.
   spare_iron = jar.sediment[patch_count / 2..].sum(mud => max(mud.iron - usual_iron, 0))
-  count.total() - began_with - count.iron_sulfide - spare_iron > Snack.egg.sulfur
+  count.total() - usual - count.iron_sulfide - spare_iron > Snack.egg.sulfur
 }
 
 // Nothing changes a jar's seed, and only an egg changes its total, whatever its foil and lamps.
 pub proof fn is_never_too_rich_without_an_egg(seed: u32, later: Jar) {
   require later.seed == Jar(seed).seed and later.sulfur() == Jar(seed).sulfur()
 
-  claim not is_too_rich(later, first_sulfur(later.seed))
+  claim not is_too_rich(later, usual_sulfur(later.seed))
 }
 
 // The average amount of something along one row.

@@ -62,7 +62,7 @@ test "a neglected jar warns a month before any band fades, and paper brings them
   expect coverage(jar).all(share => share > 3.0) and not is_hungry(jar)
 }
 
-fn is_warned_of_sulfur(jar: Jar) -> Bool { is_too_rich(jar, first_sulfur(jar.seed)) }
+pub fn is_warned_of_sulfur(jar: Jar) -> Bool { is_too_rich(jar, usual_sulfur(jar.seed)) }
 
 // Of the first 20,000 jars, these begin with the least sulfur and the most.
 const poorest = 15_312
@@ -79,7 +79,7 @@ test "a nail beside each of two eggs clears the warning, and the landscape then 
   expect is_warned_of_sulfur(jar) and landscape_score(jar) < good_likeness
   jar = after_days(with_snacks(jar, :nail, 2, 79), 30)
   expect not is_warned_of_sulfur(jar) and landscape_score(jar) >= good_likeness
-  expect count_sulfur(jar).total() == first_sulfur(jar.seed) + 840_000
+  expect count_sulfur(jar).total() == usual_sulfur(jar.seed) + 840_000
   expect is_warned_of_sulfur(with_snacks(jar, :egg, 1, 76))
 }
 
@@ -98,7 +98,7 @@ test "twelve eggs need more than one nail, and fifteen let an initial grow" {
 test "the sulfur warning goes once, and comes back once as the iron sulfide weathers" {
   set_time_limit(3m)
   var jar = with_snacks(after_eggs(1, 2), :nail, 2, 79), changes = 0, is_shown = true
-  began_with = first_sulfur(1)
+  began_with = usual_sulfur(1)
   for _ in 0..180 * 24 {
     jar.pass_hour()
     if is_too_rich(jar, began_with) != is_shown {

@@ -3,10 +3,10 @@ import ../rules/survey
 import ../state/shelf
 
 pub view Warnings() {
-  // With the seed apart, the first sulfur is counted once for each jar, and not every hour.
+  // With the seed apart, the usual sulfur is counted once for each jar, and not every hour.
   live seed = shelf.current.seed
-  live first_sulfur = survey.first_sulfur(@seed)
-  live is_too_rich = survey.is_too_rich(shelf.current, @first_sulfur)
+  live usual_sulfur = survey.usual_sulfur(@seed)
+  live is_too_rich = survey.is_too_rich(shelf.current, @usual_sulfur)
   live is_hungry = survey.is_hungry(shelf.current)
 
   // Each has a status of its own that's always there, so a screen reader says it once as it comes.
