@@ -6,6 +6,12 @@ import ./light { Foil }
 import ./species { Species, species_count }
 import ./survey
 
+pub table Project | label: Str {
+  rainbow         | "Rainbow"
+  landscape       | "Landscape"
+  initial         | "Initial"
+}
+
 // The species that's wanted in each patch, or none where any will do.
 pub type Design = List<Species?> where it.size == patch_count
 

@@ -1,6 +1,5 @@
 import bytes
 import crc
-import ./grid { patch_count }
 import ./jar { Jar, after_days, with_snacks }
 import ./mud { Mud }
 import ./species { Species }

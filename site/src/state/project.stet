@@ -1,14 +1,8 @@
 // What the keeper is trying to grow.
-import ../rules/design { Design }
+import ../rules/design { Design, Project }
 import ../rules/letters { Letter }
 import ./hands
 import ./shelf
-
-pub table Project | label: Str {
-  rainbow         | "Rainbow"
-  landscape       | "Landscape"
-  initial         | "Initial"
-}
 
 pub var chosen = Project.rainbow
 pub var letter = Letter.a

@@ -3,11 +3,12 @@ import bytes { Bytes }
 import codec
 import widgets/toasts
 import ../picture/album { Album }
+import ../rules/design { Project }
 import ../rules/jar { Jar }
 import ../rules/letters { Letter }
 import ./hands
 import ./lapse
-import ./project { Project }
+import ./project
 import ./shelf
 import ./turn
 

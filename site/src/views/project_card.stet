@@ -1,11 +1,11 @@
 // The picture to grow, advice on how, and how it's going.
 import widgets/tabs
 import ../picture/tracing
-import ../rules/design { rainbow_share }
+import ../rules/design { Project, rainbow_share }
 import ../rules/grid { columns }
 import ../rules/letters { Letter }
 import ../rules/species { Species }
-import ../state/project { Project }
+import ../state/project
 import ./warnings { Warnings }
 
 table advice(chosen: Project) -> Text {
