@@ -131,8 +131,9 @@ pub fn undo_foil() {
   if @foil_history.undo(edit foil) { shelf.set_foil(foil) }
 }
 
-// For when the jar is replaced, since the old one's foil mustn't come back.
-pub fn forget_foil() {
+// For when a jar leaves the bench, since its foil and its snack mustn't land on the next one.
+pub fn let_go() {
   @stroke = none
+  @snack_press = none
   @foil_history.clear()
 }

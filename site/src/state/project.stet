@@ -1,12 +1,12 @@
 // What the keeper is trying to grow.
 import ../rules/design { Design, Project }
-import ../rules/letters { Letter }
 import ./hands
 import ./shelf
 
-pub var chosen = Project.rainbow
-pub var letter = Letter.a
 pub var shows_outline = true
+
+pub live chosen = shelf.whole.on_bench().project
+pub live letter = shelf.whole.on_bench().letter
 
 // A rainbow may have any shape, so it has no design.
 pub live goal: Design? = match @chosen {
@@ -22,8 +22,6 @@ pub live progress = match @goal {
 
 pub live target = if @goal is none { 100 } else { design.good_likeness }
 
-pub fn choose(project: Project) { @chosen = project }
-pub fn choose_letter(choice: Letter) { @letter = choice }
 pub fn toggle_outline() { @shows_outline = not @shows_outline }
 
 pub fn wrap_stencil() {

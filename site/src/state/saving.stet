@@ -6,6 +6,9 @@ import ../picture/album { Album }
 import ../rules/design { Project }
 import ../rules/jar { Jar }
 import ../rules/letters { Letter }
+import ../rules/recipe { usual_recipe }
+import ../rules/shelving { Shelf }
+import ../rules/specimen { Specimen }
 import ./hands
 import ./lapse
 import ./project
@@ -62,7 +65,7 @@ task take_turns {
     await race(() => await turn.wait_until_wanted(), () => await Window.wait_for(["pagehide"]))
     @whereabouts = :in_another_tab
     lapse.close()
-    hands.forget_foil()
+    hands.let_go()
     if @is_allowed and not leave_parting_copy() { await save() }
     turn.end()
   }
@@ -109,9 +112,18 @@ fn put_up_newest(filed: Saved?) -> Bool {
 
   // This tab may have a later jar from its last turn, which the browser wouldn't store.
   if saved.stamp < @stamp { return true }
-  shelf.put_up(saved.jar, saved.album, saved.is_paused)
-  project.choose(saved.project)
-  project.choose_letter(saved.letter)
+  Saved { jar, album, letter, .. } = saved
+  only = Specimen {
+    id: 1,
+    name: "Jar 1",
+    recipe: usual_recipe,
+    jar,
+    album,
+    project: saved.project,
+    letter,
+  }
+
+  shelf.put_up(Shelf.holding([only], 1, 2) else panic("one jar makes a shelf"), saved.is_paused)
   @stamp = saved.stamp
   true
 }
@@ -127,7 +139,7 @@ fn newer_parting_copy(filed_stamp: Int?) -> Saved? {
 // A jar that mayn't be saved gets no stamp, so that it never counts as later than the stored one.
 task notice_changes {
   run while @is_ready and @is_allowed
-  restart on shelf.revision, shelf.is_paused, project.chosen, project.letter
+  restart on shelf.revision, shelf.is_paused
 
   // The time puts two tabs' changes in order. A stamp rises even if the clock is set back.
   @stamp = max(Clock.now().ms(), @stamp + 1)

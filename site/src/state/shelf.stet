@@ -1,10 +1,12 @@
-// The jar that's being tended, and the passing of its time.
-import ../picture/album { Album }
+// The shelf of jars, and the passing of time for the one that's on the bench.
 import ../picture/photo as photos
+import ../rules/design { Project }
 import ../rules/grid { Patch }
-import ../rules/jar { Jar }
+import ../rules/letters { Letter }
 import ../rules/light { Foil, Lamp, Tier }
+import ../rules/shelving { Shelf }
 import ../rules/snack { Snack }
+import ./hands
 import ./lapse
 import ./saving
 
@@ -19,46 +21,66 @@ const max_hours_a_frame = 6.0
 
 const hours_between_photos = 6
 
-pub var current = random_jar()
-pub var album = Album(photos.of(@current))
+pub var whole = Shelf(fresh_seed())
 pub var speed = Speed.steady
 pub var is_paused = false
 
+// The jar that's on the bench.
+pub live current = @whole.on_bench().jar
+pub live current_id = @whole.on_bench().id
+pub live album = @whole.on_bench().album
 pub live photo = photos.of(@current)
 
-// This changes whenever the jar does, and is far cheaper to compare.
-pub live revision = (@current.hour, @edits)
-var edits = 0
+// This rises whenever the shelf changes, and is far cheaper to compare.
+pub var revision = 0
 
-// Puts another jar on the shelf in place of this one.
-pub fn put_up(jar: Jar, its_album: Album, starts_paused: Bool) {
-  (@current, @album, @is_paused) = (jar, its_album, starts_paused)
-  @edits += 1
+// Puts up another shelf in place of this one.
+pub fn put_up(take shelf: Shelf, starts_paused: Bool) {
+  @whole = shelf
+  start_on_another_jar(starts_paused)
 }
 
-fn random_jar() -> Jar { Jar(u32(Random.below(1_000_000_000))) }
+// Nothing that was going on with the last jar may carry over to the one that's now on the bench.
+fn start_on_another_jar(starts_paused: Bool) {
+  lapse.close()
+  hands.let_go()
+  @is_paused = starts_paused
+  @revision += 1
+}
 
-pub fn fill_new_jar() {
-  jar = random_jar()
-  put_up(jar, Album(photos.of(jar)), false)
+pub fn fresh_seed() -> u32 { u32(Random.below(1_000_000_000)) }
+
+pub fn fill_new_jar() { put_up(Shelf(fresh_seed()), false) }
+
+pub fn choose_project(project: Project) {
+  @whole.choose_project(project)
+  @revision += 1
+}
+
+pub fn choose_letter(letter: Letter) {
+  @whole.choose_letter(letter)
+  @revision += 1
 }
 
 pub fn set_lamp(tier: Tier, lamp: Lamp) {
-  @current.set_lamp(tier, lamp)
-  @edits += 1
+  @whole.set_lamp(tier, lamp)
+  @revision += 1
 }
 
 pub fn set_foil(foil: Foil) {
-  @current.set_foil(foil)
-  @edits += 1
+  @whole.set_foil(foil)
+  @revision += 1
 }
 
 pub fn bury(snack: Snack, patch: Patch) -> Bool {
-  @edits += 1
-  @current.bury(snack, patch)
+  @revision += 1
+  @whole.bury(snack, patch)
 }
 
-pub fn take_photo() { @album.add(photos.of(@current)) }
+pub fn take_photo() {
+  @whole.take_photo()
+  @revision += 1
+}
 
 pub fn set_speed(chosen: Speed) {
   @speed = chosen
@@ -77,8 +99,9 @@ task pass_time {
       min(hours_due + (now - last_frame) * @speed.hours_a_second / 1000.0, max_hours_a_frame)
     last_frame = now
     while hours_due >= 1.0 {
-      @current.pass_hour()
-      if @current.hour % hours_between_photos == 0 { take_photo() }
+      @whole.pass_hour()
+      @revision += 1
+      if @whole.on_bench().jar.hour % hours_between_photos == 0 { take_photo() }
       hours_due -= 1.0
     }
   }

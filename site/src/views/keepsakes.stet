@@ -51,7 +51,5 @@ fn start_again() {
     return
   }
 
-  lapse.close()
-  hands.forget_foil()
   shelf.fill_new_jar()
 }

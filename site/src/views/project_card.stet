@@ -6,6 +6,7 @@ import ../rules/grid { columns }
 import ../rules/letters { Letter }
 import ../rules/species { Species }
 import ../state/project
+import ../state/shelf
 import ./warnings { Warnings }
 
 table advice(chosen: Project) -> Text {
@@ -22,7 +23,7 @@ pub view ProjectCard() {
       aria-label="Project"
       items={Project.all}
       selected={project.chosen}
-      on.select={project.choose(value)}
+      on.select={shelf.choose_project(value)}
     >
       view label(choice) { {choice.label} }
     </tabs.Tabs>
@@ -52,7 +53,7 @@ view Thumbnail() {
 view StencilControls() {
   <div class="stencil">
     if project.chosen == :initial {
-      <select aria-label="Letter" value={project.letter} on.change={project.choose_letter(value)}>
+      <select aria-label="Letter" value={project.letter} on.change={shelf.choose_letter(value)}>
         for letter in Letter.all {
           <option value={letter.name}>{letter.name.upper_ascii()}</option>
         }
