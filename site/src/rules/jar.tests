@@ -25,6 +25,8 @@ pub fn without_paper(take jar: Jar) -> Jar {
   jar
 }
 
+pub fn at_hour(take jar: Jar, hour: Size) -> Jar { Jar { ..jar, hour } }
+
 pub fn with_bubble(take jar: Jar, bubble: Bubble) -> Jar {
   jar.bubbles.push(bubble)
   jar

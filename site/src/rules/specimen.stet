@@ -1,4 +1,5 @@
 // A jar with all that belongs to it.
+import bytes { Bytes }
 import unicode
 import ../picture/album { Album }
 import ../picture/photo
@@ -17,6 +18,8 @@ pub data Specimen {
   project: Project,
   letter: Letter,
 }
+
+pub Specimen is Bytes
 
 pub fn Specimen.new(id: Int, take name: Name, seed: u32, recipe: Recipe) -> Specimen {
   jar = Jar(seed, recipe: recipe)
