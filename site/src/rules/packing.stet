@@ -111,7 +111,7 @@ pub fn unpack(manifest: Manifest, filed: Filed) -> Unpacked {
   Unpacked { shelf: Shelf.holding(jars, manifest.bench_id, next_id), set_aside, newly_unread }
 }
 
-fn unpack_jar(entry: Entry, filed: Filed, loose_photos: [Photo]) -> Specimen? {
+pub fn unpack_jar(entry: Entry, filed: Filed, loose_photos: [Photo]) -> Specimen? {
   base = in_file(entry.file, filed)
   if entry.file is not none and base is none { return none }
   update = entry.update else return base

@@ -1,11 +1,17 @@
+import bytes
+import codec
 import random
 import test_tabs { BrowserTab, becomes_true, css, open_blank_tab, open_tab, wait }
 import ../page_helpers { click_patch, grow_for, hue_at, open_paused, wait_until_ready }
-import ../picture/album { max_photos }
+import ../picture/album { Album, max_photos }
 import ../picture/photo { Photo }
-import ../rules/jar { after_days, without_paper }
+import ../rules/jar { Jar, after_days, without_paper }
 import ../rules/light { Lamp }
+import ../rules/packing { unseal }
+import ../rules/specimen { Specimen }
 import ../rules/survey
+import ./cellar { manifest_key }
+import ./lone_jar { Saved, parting_key, storage_key }
 
 with test_tabs
 
@@ -106,8 +112,7 @@ test "the largest album is kept by a sudden reload" {
 test "of the file and the parting copy, the later is put up, and a bad copy is passed over" {
   set_time_limit(2m)
   (parting_stamp, day) = each((some(9), "Day 1"), (some(11), "Day 2"), (none, "Day 1"))
-  tab = open_paused()
-  wait(5s)
+  tab = open_with_nothing_stored()
   tab.store_file(storage_key, bytes.encode(Saved {
     ..saved_with(after_days(Jar(1), 1)),
     stamp: 10,
@@ -177,7 +182,7 @@ test "a tab that was left in the background doesn't erase an egg that's buried i
 }
 
 // Goes to a tab, and asks for the jar if it isn't there.
-fn come_to(tab: BrowserTab) {
+pub fn come_to(tab: BrowserTab) {
   tab.show()
   tab.set_frame_rate(4)
   wait(50ms)
@@ -240,14 +245,14 @@ test "a tab that never answers holds up the next for only a second" {
 test "a tab that slept through losing the jar stores nothing more" {
   tab = open_with_jar(Jar(1))
   wait(5s)
-  filed = tab.stored_file(storage_key)
+  filed = tab.stored_file(manifest_key)
   tab.click("Wrap all")
   tab.store(:local, turn.turn_key, "another", is_heard: false)
   wait(5s)
   tab.hide()
   wait(1s)
   tab.show()
-  expect tab.stored_file(storage_key) == filed and tab.stored(:local, parting_key) is none
+  expect tab.stored_file(manifest_key) == filed and tab.stored(:local, cellar.parting_key) is none
   expect tab.is_visible("Tend it here") and tab.stored(:local, turn.turn_key) == "another"
 }
 
@@ -264,13 +269,13 @@ test "changes that can't be stored are still there when the jar comes back" {
 
 test "hiding the tab saves at once" {
   tab = open_paused()
-  expect tab.stored_file(storage_key) is none
+  expect tab.stored_file(manifest_key) is none
   tab.hide()
   wait(500ms)
-  expect tab.stored_file(storage_key) is not none
+  expect tab.stored_file(manifest_key) is not none
 }
 
-fn reload(tab: BrowserTab) {
+pub fn reload(tab: BrowserTab) {
   tab.reload()
   wait_until_ready(tab)
 }
@@ -284,13 +289,36 @@ pub fn open_with_jar(jar: Jar) -> BrowserTab { open_with_saved(bytes.encode(save
 // The jar that a page has, once it has had time to save it.
 pub fn jar_in(tab: BrowserTab) -> Jar {
   wait(5s)
-  file = tab.stored_file(storage_key) else panic("nothing is saved")
-  bytes.try_decode<Saved>(file.body)?.jar else panic("the save can't be read")
+  (filed_shelf(tab) else panic("nothing is saved")).on_bench().jar
 }
 
-fn open_with_saved(contents: [u8]) -> BrowserTab {
+pub fn manifest_in(tab: BrowserTab) -> Manifest {
+  unseal<Manifest>(tab.stored_file(manifest_key)?.body else []) else panic("there's no manifest")
+}
+
+pub fn filed_shelf(tab: BrowserTab) -> Shelf? {
+  manifest = try unseal<Manifest>((try tab.stored_file(manifest_key)).body)
+  var filed: packing.Filed = Map()
+  for key in manifest.files() {
+    if unseal<Specimen>(tab.stored_file(key)?.body else []) is some(specimen) {
+      filed[key] = specimen
+    }
+  }
+
+  packing.unpack(manifest, filed).shelf
+}
+
+// Only an open page can store a file, so this opens one and takes away what it saves.
+pub fn open_with_nothing_stored() -> BrowserTab {
   tab = open_paused()
-  wait(5s)  // The page's own save has to be over first.
+  wait(5s)
+  for key in manifest_in(tab).files() + [Text(manifest_key)] { tab.store_file(key, none) }
+  tab
+}
+
+// Opens the page on a save from before there was a shelf.
+fn open_with_saved(contents: [u8]) -> BrowserTab {
+  tab = open_with_nothing_stored()
   tab.store_file(storage_key, contents)
   reload(tab)
   tab
@@ -312,8 +340,7 @@ test "a full disk is reported" {
 }
 
 test "it's reported if nothing will be saved because an unreadable jar can't be set aside" {
-  tab = open_paused()
-  wait(5s)
+  tab = open_with_nothing_stored()
   tab.store_file(storage_key, "mud".bytes)
   tab.set_storage_full(true)
   reload(tab)
@@ -322,8 +349,7 @@ test "it's reported if nothing will be saved because an unreadable jar can't be 
 
 test "a jar that stood in for one that couldn't be read gives way once it can be" {
   set_time_limit(2m)
-  tab = open_paused()
-  wait(5s)
+  tab = open_with_nothing_stored()
   tab.store_file(storage_key, "mud".bytes)
   tab.set_storage_full(true)
   reload(tab)
@@ -339,8 +365,7 @@ test "a jar that stood in for one that couldn't be read gives way once it can be
 test "whatever was stored and whenever the disk fills, a change is saved or a warning shows" {
   set_time_limit(2m)
   (contents, starts_full) = (each(bytes.encode(saved_with(Jar(1))), "mud".bytes), each(false, true))
-  tab = open_paused()
-  wait(5s)
+  tab = open_with_nothing_stored()
   tab.store_file(storage_key, contents)
   tab.set_storage_full(starts_full)
   reload(tab)
@@ -356,8 +381,7 @@ test "whatever was stored and whenever the disk fills, a change is saved or a wa
     tab.click("All lamps: {lamp.label}")
     tab.click("Time-lapse")
     wait(30s)
-    filed = bytes.try_decode<Saved>(tab.stored_file(storage_key)?.body else [])
-    is_saved = filed is some(saved) and saved.jar.lighting.lamps[0] == lamp
+    is_saved = filed_shelf(tab) is some(saved) and saved.on_bench().jar.lighting.lamps[0] == lamp
     expect tab.is_visible(not_saving) == not is_saved
     tab.click("Back to the jar")
   }

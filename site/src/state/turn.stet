@@ -1,4 +1,4 @@
-// There's one saved jar, so a browser's tabs take turns with it. The latest to ask gets it.
+// There's one saved shelf, so a browser's tabs take turns with it. The latest to ask gets it.
 
 // The name of the turn that's going on, if there is one.
 pub const turn_key = "jar.turn"
@@ -30,8 +30,8 @@ fn wait_until_free() {
 
 pub fn is_ours() -> Bool { Storage.get(:local, turn_key) == @name }
 
-// Waits until another tab asks for the jar, or has taken it without an answer. A frozen tab misses
-// that, so it looks again when it's shown.
+// Waits until another tab asks for the shelf, or has taken it without an answer. A frozen tab
+// misses that, so it looks again when it's shown.
 pub fn wait_until_wanted() {
   while is_ours() and (@name is none or Storage.get(:local, request_key) != @name) {
     await Window.wait_for(["storage", "visibilitychange"])

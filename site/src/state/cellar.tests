@@ -1,0 +1,161 @@
+import test_tabs { BrowserTab, css, wait }
+import ../picture/album { Album }
+import ../picture/photo
+import ../rules/design
+import ../rules/jar { Jar, after_eggs }
+import ../rules/packing { shelf_of }
+import ../rules/recipe { usual_recipe }
+import ./saving { come_to, filed_shelf, manifest_in, open_with_nothing_stored, reload }
+
+with test_tabs
+
+// Opens the page, paused, once this shelf is in its files.
+pub fn open_with_shelf(shelf: Shelf) -> BrowserTab {
+  tab = open_with_nothing_stored()
+  store_shelf(tab, shelf, 1)
+  reload(tab)
+  wait(5s)
+  tab
+}
+
+fn store_shelf(tab: BrowserTab, shelf: Shelf, stamp: Int) {
+  files: Filed = Map.of(shelf.jars, specimen => ("{jar_prefix}{specimen.id}.0", specimen))
+  for key, specimen in files { tab.store_file(key, seal(specimen)) }
+  tab.store_file(manifest_key, seal(packing.pack(shelf, files, stamp)))
+}
+
+// The second is on the bench.
+fn three_jars() -> Shelf {
+  jars = [1, 2, 3].map(id => Specimen(id, specimen.name_from("Jar {id}"), u32(id), usual_recipe))
+  shelf_of(jars, bench_id: 2)
+}
+
+test "a jar from before the shelf opens as Jar 1 with nothing lost, from a file or a parting copy" {
+  set_time_limit(3m)
+  var jar = after_eggs(1, 2), album = Album(photo.of(Jar(1)))
+  jar.set_foil(design.stencil(design.initial(:r)))
+  jar.set_lamp(2, :amber)
+  album.add(photo.of(jar))
+  saved =
+    bytes.encode(lone_jar.Saved { jar, album, is_paused: true, project: :initial, letter: :r })
+  only = Specimen {
+    id: 1,
+    name: "Jar 1",
+    recipe: usual_recipe,
+    jar,
+    album,
+    project: :initial,
+    letter: :r,
+  }
+
+  tab = open_with_nothing_stored()
+  if each(true, false) {
+    tab.store_file("jar", saved)
+  } else {
+    tab.store(:local, "jar.parting", codec.base64(saved))
+  }
+
+  for _ in 0..2 {
+    reload(tab)
+    expect tab.texts(css(".day")) == ["Day 74"] and tab.value("Letter") == "r"
+    expect tab.is_visible("The jar has too much sulfur. Bury a nail.")
+    expect filed_shelf(tab)?.jars == [only]
+    expect tab.stored_file("jar") is none and tab.stored(:local, "jar.parting") is none
+  }
+}
+
+const one_unread = "A jar couldn't be read, so it has been set aside."
+
+type Damage = replaced | cut_short | one_byte | removed
+
+test "a damaged jar is set aside with a message, and the first of the others takes the bench" {
+  set_time_limit(2m)
+  (shelf, key) = (three_jars(), "{jar_prefix}2.0")
+  tab = open_with_shelf(shelf)
+  var contents = seal(shelf.jars[1])
+  contents[contents.size / 2] ^= 1
+  damaged: List<u8>? = match each(Damage.all) {
+    :replaced => some(concat(["mud"]))
+    :cut_short => some(concat([contents[..1000]]))
+    :one_byte => some(contents)
+    :removed => none
+  }
+
+  tab.store_file(key, damaged)
+  reload(tab)
+  expect tab.is_visible(one_unread)
+  wait(5s)
+  expect filed_shelf(tab) == shelf_of([shelf.jars[0], shelf.jars[2]])
+  expect tab.stored_file(key)?.body == damaged
+  reload(tab)
+  expect not tab.is_visible(one_unread)
+
+  tab.store_file(key, seal(shelf.jars[1]))
+  reload(tab)
+  wait(5s)
+  expect filed_shelf(tab)?.jars == shelf.jars
+}
+
+test "if no jar can be read, there's a new one, and the old ones can still come back beside it" {
+  set_time_limit(2m)
+  shelf = three_jars()
+  tab = open_with_shelf(shelf)
+  for id in 1..=3 { tab.store_file("{jar_prefix}{id}.0", "mud".bytes) }
+  if each(false, true) { tab.store_file(manifest_key, "mud".bytes) }
+  reload(tab)
+  expect tab.is_visible("Your saved jars couldn't be read, so here is a new one.")
+  tab.click("Pause")
+  tab.store_file("{jar_prefix}1.0", seal(shelf.jars[0]))
+  reload(tab)
+  wait(5s)
+  expect filed_shelf(tab) is some(saved) and saved.jars.size == 2 and saved.jars[0] == shelf.jars[0]
+}
+
+test "a damaged manifest or parting copy loses no jar" {
+  set_time_limit(2m)
+  tab = open_with_shelf(three_jars())
+  tab.store(:local, parting_key, "mud")
+  if each(false, true) { tab.store_file(manifest_key, "mud".bytes) }
+  reload(tab)
+  wait(5s)
+  expect filed_shelf(tab)?.jars == three_jars().jars and not tab.is_visible(one_unread)
+}
+
+test "a save writes only the jar that changed, and clears away what's no longer needed" {
+  set_time_limit(2m)
+  tab = open_with_shelf(three_jars())
+  before = manifest_in(tab).files()
+
+  // A save that was cut short leaves a file that no manifest lists.
+  stray = "{jar_prefix}4.0"
+  tab.store_file(stray, seal(Specimen(4, "Stray", 4, usual_recipe)))
+  tab.click("Wrap all")
+  reload(tab)
+  after = manifest_in(tab).files()
+  expect after == [before[0], after[1], before[2]] and tab.is_disabled("Wrap all")
+  expect tab.stored_file(before[1]) is none and tab.stored_file(stray) is none
+  expect tab.stored(:local, parting_key) is none
+}
+
+test "of the manifest and the parting copy, the later is put up" {
+  set_time_limit(2m)
+  tab = open_with_shelf(three_jars())
+  (lead, jars) = each((-1, 3), (1, 1))
+  parting = packing.pack(Shelf(5), Map(), manifest_in(tab).stamp + lead)
+  tab.store(:local, parting_key, codec.base64(seal(parting)))
+  reload(tab)
+  wait(5s)
+  expect manifest_in(tab).entries.size == jars
+}
+
+test "a tab that slept through losing the shelf doesn't drop the jars that were made meanwhile" {
+  set_time_limit(2m)
+  tab = open_with_shelf(Shelf(1))
+  store_shelf(tab, three_jars(), manifest_in(tab).stamp + 1)
+  tab.store(:local, turn.turn_key, "another", is_heard: false)
+  tab.click("Wrap all")
+  tab.store(:local, turn.turn_key, none)
+  come_to(tab)
+  wait(5s)
+  expect filed_shelf(tab) == three_jars()
+}
