@@ -17,13 +17,15 @@ body {
   background: radial-gradient(ellipse 45% 70% at 50% 45%, #2b2a25, #131210) #131210 fixed;
 }
 
-/* The jar stands in the middle, with what you do on its left and what you learn on its right. */
+/* The jar stands in the middle, with what you do on its left, and the shelf and what you learn on
+   its right. */
 .bench {
   display: grid;
   grid-template:
-    "title middle notes" auto
+    "title middle shelf" min-content
+    "tools middle shelf" auto
     "tools middle notes" 1fr
-    / minmax(290px, 340px) auto minmax(290px, 350px);
+    / minmax(290px, 340px) auto minmax(290px, 380px);
   justify-content: space-evenly;
   gap: 1rem 1.5rem;
   min-height: 100dvh;
@@ -32,6 +34,7 @@ body {
 }
 
 .title { grid-area: title }
+.shelf { grid-area: shelf }
 .tools { grid-area: tools }
 .notes { grid-area: notes }
 
@@ -93,6 +96,19 @@ body {
   background: color-mix(in srgb, var(--primary) 16%, transparent);
 }
 
+.buttons {
+  display: flex;
+  flex-wrap: wrap;
+  gap: 0.3rem;
+}
+
+.buttons > button {
+  flex: auto;
+  gap: 0.3rem;
+  padding-inline: 0.45rem;
+  font-size: 0.85rem;
+}
+
 .hint {
   margin: 0.45rem 0 0;
   font-size: 0.85rem;
@@ -126,6 +142,7 @@ body {
   .bench {
     grid-template:
       "middle title" auto
+      "middle shelf" auto
       "middle tools" auto
       "middle notes" 1fr
       / auto minmax(290px, 380px);
@@ -140,11 +157,12 @@ body {
   }
 
   .bench {
-    grid-template: "title" "middle" "tools" "notes" 1fr / minmax(0, 30rem);
+    grid-template: "title" "shelf" "middle" "tools" "notes" 1fr / minmax(0, 30rem);
     padding: 0.75rem 8px 2rem;
   }
 
   .title,
+  .shelf,
   .tools,
   .notes { padding-inline: 0.4rem }
 

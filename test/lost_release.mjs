@@ -23,7 +23,7 @@ await withPage(async ({ send, run }) => {
 
   // Where the middle of a patch is in the window.
   async function place([column, row]) {
-    const box = await run(() => document.querySelector("canvas").getBoundingClientRect().toJSON());
+    const box = await run(() => document.querySelector(".jar canvas").getBoundingClientRect().toJSON());
     const scale = box.width / 472;
     return { x: box.x + (24 + column * 8) * scale, y: box.y + (70 + row * 8) * scale };
   }
@@ -42,14 +42,14 @@ await withPage(async ({ send, run }) => {
 
   // The color at the middle of each patch of a row. In a paused jar, only foil changes it.
   const colorsAlong = (row) => run((row) => {
-    const pixels = document.querySelector("canvas").getContext("2d").getImageData(0, 70 + row * 8, 472, 1).data;
+    const pixels = document.querySelector(".jar canvas").getContext("2d").getImageData(0, 70 + row * 8, 472, 1).data;
     return Array.from({ length: 54 }, (_, column) => pixels.slice((24 + column * 8) * 4).slice(0, 3).join());
   }, row);
 
-  const picture = () => run(() => document.querySelector("canvas").toDataURL());
+  const picture = () => run(() => document.querySelector(".jar canvas").toDataURL());
   const total = () => run(() => document.querySelector(".total").textContent);
 
-  while (!await run(() => document.querySelector("canvas") !== null)) await new Promise((go) => setTimeout(go, 50));
+  while (!await run(() => document.querySelector(".jar canvas") !== null)) await new Promise((go) => setTimeout(go, 50));
   await click("Pause");
 
   console.log("a stroke ends where the mouse last was with its button held, as one step to undo");
@@ -148,7 +148,7 @@ await withPage(async ({ send, run }) => {
     },
     "the keys": async (midway) => {
       await hover([27, 50]);
-      await run(() => document.querySelector("canvas").focus());
+      await run(() => document.querySelector(".jar canvas").focus());
       for (let column = 27; column < 35; column++) {
         if (column === 31) await midway();
         await send("Input.dispatchKeyEvent", { type: "keyDown", key: "ArrowRight", modifiers: 8 });

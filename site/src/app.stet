@@ -12,6 +12,7 @@ import ./views/keepsakes { Keepsakes }
 import ./views/lamps { LampSwitches }
 import ./views/magnifier { Magnifier }
 import ./views/project_card { ProjectCard }
+import ./views/shelf_view { ShelfOfJars }
 import ./views/stage { Stage }
 import ./views/sulfur { SulfurLedger }
 import ./views/time_bar { TimeBar }
@@ -57,6 +58,7 @@ view EmptyBench() {
 }
 
 view Bench() {
+  <div class="shelf panels"><ShelfOfJars/></div>
   <div class="middle">
     <Stage/>
     <TimeBar/>

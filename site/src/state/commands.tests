@@ -6,7 +6,7 @@ with test_tabs
 
 test "the jar can be wrapped and fed with the keyboard alone" {
   tab = open_paused()
-  tab.focus(css("canvas"))
+  tab.focus(css(".jar canvas"))
   for _ in 0..5 { tab.press("down") }
   expect tab.texts(css(".depth")) == ["15.0 cm down"] and tab.is_disabled("Peel all")
   tab.press("enter")
@@ -14,7 +14,7 @@ test "the jar can be wrapped and fed with the keyboard alone" {
   expect hue_at(tab, 27, 50) == :silver and hue_at(tab, 36, 50) == :silver
 
   tab.click("Egg yolk")
-  tab.focus(css("canvas"))
+  tab.focus(css(".jar canvas"))
   tab.press("shift+up")
   before = tab.texts(css(".total"))
   tab.key_down("space")
@@ -58,7 +58,7 @@ test "each shortcut does what the help says" {
 test "a long line that's drawn with the keyboard is one step to undo" {
   set_time_limit(2m)
   tab = open_paused()
-  tab.focus(css("canvas"))
+  tab.focus(css(".jar canvas"))
   tab.key_down("shift")
   for key in ["left", "down"] {
     for _ in 0..27 { tab.press(key) }
@@ -75,7 +75,7 @@ type Drawing = by_mouse | by_keys | by_keys_until_the_focus_goes
 fn draw(tab: BrowserTab, way: Drawing, row: Int) {
   if way == :by_mouse { return drag_between(tab, (10, row), (13, row)) }
   point_at_patch(tab, 10, row)
-  tab.focus(css("canvas"))
+  tab.focus(css(".jar canvas"))
   tab.key_down("shift")
   for _ in 0..3 { tab.press("right") }
   if way == :by_keys_until_the_focus_goes { tab.focus("Wrap") }

@@ -213,7 +213,7 @@ test "however tabs are opened, left and closed, each one that shows the jar has 
     tabs.push(if next < tabs.size { tabs.remove(next) } else { open_tab("/") })
     come_to(tabs[tabs.size - 1])
     for open in tabs {
-      if open.is_visible(css("canvas")) {
+      if open.is_visible(css(".jar canvas")) {
         expect open.texts(css(".total")) == ["{sulfur.with_commas()} units"]
       }
     }
@@ -231,7 +231,7 @@ test "a tab that has given up the jar says so, and comes back with none of its o
   first.press("t")
   come_to(first)
   expect first.is_visible("Resume") and first.is_disabled("Undo") and first.is_disabled("Wrap all")
-  expect second.is_visible("Tend it here") and not second.is_visible(css("canvas"))
+  expect second.is_visible("Tend it here") and not second.is_visible(css(".jar canvas"))
 }
 
 test "a tab that never answers holds up the next for only a second" {

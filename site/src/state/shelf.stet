@@ -52,6 +52,16 @@ pub fn fresh_seed() -> u32 { u32(Random.below(1_000_000_000)) }
 
 pub fn fill_new_jar() { put_up(Shelf(fresh_seed()), false) }
 
+pub fn bring_to_bench(id: Int) {
+  if @whole.bring_to_bench(id) { start_on_another_jar(true) }
+}
+
+// Returns false if the shelf is full.
+pub fn copy_jar() -> Bool {
+  @revision += 1
+  @whole.copy_jar()
+}
+
 pub fn choose_project(project: Project) {
   @whole.choose_project(project)
   @revision += 1

@@ -34,7 +34,7 @@ view JarCanvas() {
   live foil_opacity = if lapse.is_open { 0.0 } else if hands.is_peeking { 0.1 } else { 1.0 }
 
   task repaint {
-    restart on @artist is none, lapse.shown, @foil, @foil_opacity
+    restart on @artist is none, shelf.current_id, lapse.shown, @foil, @foil_opacity
 
     if @artist is not some(artist) { return }
     if @laid_foil != @foil {

@@ -7,8 +7,8 @@ with test_tabs
 
 // How blue the picture is at the middle of the patch in column 20, on the top edge of row 50.
 fn blueness(tab: BrowserTab) -> Int {
-  scale = tab.bounding_box(css("canvas")).width / 472.0
-  tab.color_at(css("canvas"), 184.0 * scale, 466.0 * scale).b
+  scale = tab.bounding_box(css(".jar canvas")).width / 472.0
+  tab.color_at(css(".jar canvas"), 184.0 * scale, 466.0 * scale).b
 }
 
 test "a bubble is drawn where it is, and not in the time-lapse" {

@@ -38,7 +38,7 @@ test "moving with no button down, or with the right one, wraps nothing" {
   tab = open_paused()
   point_at_patch(tab, 10, 50)
   point_at_patch(tab, 40, 50)
-  tab.right_click(css("canvas"))
+  tab.right_click(css(".jar canvas"))
   expect tab.is_disabled("Peel all")
 }
 
@@ -54,9 +54,9 @@ test "a stroke that's let go outside the jar ends there" {
 
 test "a second finger doesn't join a stroke, and a canceled touch ends it" {
   tab = open_paused()
-  tab.finger_down(css("canvas"), 100.0, 400.0)
-  tab.finger_down(css("canvas"), 300.0, 600.0, finger: 2)
-  tab.finger_move(css("canvas"), 300.0, 500.0, finger: 2)
+  tab.finger_down(css(".jar canvas"), 100.0, 400.0)
+  tab.finger_down(css(".jar canvas"), 300.0, 600.0, finger: 2)
+  tab.finger_move(css(".jar canvas"), 300.0, 500.0, finger: 2)
   expect hue_at(tab, 11, 47) == :silver
     and hue_at(tab, 39, 68) == :mud
     and hue_at(tab, 25, 54) == :mud
@@ -80,10 +80,10 @@ test "a snack isn't buried if the press is dragged away or canceled" {
   tab.click("Egg yolk")
   before = tab.texts(css(".total"))
   drag_between(tab, (30, 50), (70, 50))
-  tab.finger_down(css("canvas"), 200.0, 400.0)
+  tab.finger_down(css(".jar canvas"), 200.0, 400.0)
   tab.cancel_touch()
   expect tab.texts(css(".total")) == before
-  tab.finger_down(css("canvas"), 200.0, 400.0)
+  tab.finger_down(css(".jar canvas"), 200.0, 400.0)
   tab.finger_up()
   expect tab.texts(css(".total")) != before
 }

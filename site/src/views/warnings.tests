@@ -1,6 +1,6 @@
 import random
 import test_tabs { BrowserTab, css, role }
-import ../page_helpers { click_patch, grow_for, open_paused, wait_until_ready }
+import ../page_helpers { click_patch, grow_for, open_paused, total, wait_until_ready }
 import ../rules/design { good_likeness, landscape_score }
 import ../rules/jar { Jar, after_days, after_eggs, with_snacks }
 import ../rules/survey
@@ -8,13 +8,8 @@ import ../state/saving { open_with_jar }
 
 with test_tabs
 
-const too_rich = "The jar has too much sulfur. Bury a nail."
-const hungry = "The jar is hungry. Bury some paper."
-
-fn total(tab: BrowserTab) -> Int {
-  shown = tab.texts(css(".total"))[0]
-  shown.replace(",", "").replace(" units", "").to_int() else panic("that isn't a number")
-}
+pub const too_rich = "The jar has too much sulfur. Bury a nail."
+pub const hungry = "The jar is hungry. Bury some paper."
 
 test "two eggs bring the sulfur warning, and it outlasts a reload" {
   set_time_limit(3m)

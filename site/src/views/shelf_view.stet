@@ -1,0 +1,72 @@
+// The shelf of jars, and what can be done with the one that's on the bench.
+import browser
+import icons { Icon }
+import widgets/toasts
+import ../picture/photo { Colors }
+import ../rules/grid { columns, patch_count, rows }
+import ../rules/jar { Jar }
+import ../rules/shelving { max_jars }
+import ../rules/specimen { Specimen }
+import ../state/shelf
+
+pub view ShelfOfJars() {
+  <section>
+    <h2>"Shelf"</h2>
+    <ul class="jars" aria-label="Jars">
+      for specimen in shelf.whole.jars {
+        <li><ShelvedJar specimen={specimen}/></li>
+      }
+      for _ in shelf.whole.jars.size..max_jars {
+        <li class="vacancy" aria-hidden="true"></li>
+      }
+    </ul>
+    <div class="buttons">
+      <button on.click={if not shelf.copy_jar() { say_it_is_full() }}>
+        <Icon name={icons.copy_plus}/>"Copy jar"
+      </button>
+    </div>
+  </section>
+}
+
+view ShelvedJar(specimen: Specimen) {
+  var canvas: HTMLCanvasElement? = none
+
+  live is_on_bench = specimen.id == shelf.current_id
+  live shown = if @is_on_bench { shelf.photo } else { photo.of(specimen.jar) }
+
+  task repaint {
+    restart on @canvas is none, @shown
+
+    if @canvas is some(canvas) { paint(canvas, @shown.colors) }
+  }
+
+  <button
+    id="jar-{specimen.id}"
+    class="plain shelved"
+    aria-current={@is_on_bench}
+    on.click={shelf.bring_to_bench(specimen.id)}
+  >
+    <span class="glass" aria-hidden="true">
+      <canvas width={columns} height={rows} on.mount={@canvas = element}></canvas>
+    </span>
+    <span class="jar-name">{specimen.name}</span>
+    <span class="jar-day">"Day {specimen.jar.day()}"</span>
+    if @is_on_bench { <span class="plate">"On bench"</span> }
+  </button>
+}
+
+// One pixel for each patch.
+fn paint(canvas: HTMLCanvasElement, colors: Colors) {
+  pen = canvas.get_context("2d") else return
+  image = ImageData(columns, rows)
+  image.data.update((edit pixels) => {
+    for patch in 0..patch_count {
+      for channel in 0..3 { pixels[patch * 4 + channel] = colors[patch * 3 + channel] }
+      pixels[patch * 4 + 3] = 255
+    }
+  })
+
+  pen.put_image_data(image, 0, 0)
+}
+
+fn say_it_is_full() { toasts.show("The shelf is full. Tip out a jar first.") }

@@ -1,0 +1,113 @@
+import test_tabs { BrowserTab, css, wait }
+import ../page_helpers {
+  click_patch, grow_for, hue_at, jar_names, on_bench, open_paused, point_at_patch, press_jar, total,
+}
+import ../rules/design
+import ../rules/jar { Jar, after_days }
+import ../rules/shelving { twins }
+import ../state/cellar { open_with_shelf }
+import ../state/saving { filed_shelf, jar_in, open_with_jar, reload }
+import ./warnings { too_rich }
+
+with test_tabs
+
+// A frame is six hours at this speed, so the jar stops on the first hour of that day.
+fn peel_feed_and_run(tab: BrowserTab, until_day: Int) {
+  tab.click("Peel all")
+  tab.click("Egg yolk")
+  for column in [14, 40] { click_patch(tab, column, 76) }
+  tab.click("Fast")
+  wait(59s)
+  while tab.texts(css(".day")) != ["Day {until_day}"] { wait(50ms) }
+  tab.click("Pause")
+}
+
+test "a twin keeps a finished landscape while the original is spoiled, and spoils just as it did" {
+  set_time_limit(6m)
+  var jar = after_days(Jar(1), 12)
+  jar.set_foil(design.stencil(design.landscape()))
+  jar.set_lamp(2, :amber)
+  jar.set_lamp(3, :red)
+  expect jar.bury(:tablet, grid.patch_at(design.sun_column, design.sun_row))
+  jar = after_days(jar, 14)
+  tab = open_with_jar(jar)
+  tab.set_frame_rate(4)
+  tab.click("Landscape")
+  expect tab.is_visible("Grown! Watch the time-lapse.")
+  score = tab.texts(css(".score"))
+  tab.click("Copy jar")
+  expect jar_names(tab) == "Jar 1, Jar 2" and on_bench(tab) == "Jar 1"
+
+  peel_feed_and_run(tab, 86)
+  expect tab.texts(css(".jar-day")) == ["Day 86", "Day 26"] and tab.is_visible(too_rich)
+  with_eggs = total(tab)
+  press_jar(tab, "Jar 2")
+  expect on_bench(tab) == "Jar 2" and tab.is_visible("Resume") and jar_in(tab) == jar
+  expect tab.texts(css(".day")) == ["Day 26"] and tab.texts(css(".score")) == score
+  expect not tab.is_visible(too_rich)
+    and tab.is_disabled("Undo")
+    and total(tab) == with_eggs - 840_000
+
+  peel_feed_and_run(tab, 86)
+  wait(5s)
+  expect filed_shelf(tab) is some(saved)
+    and saved.jars[1] == Specimen { ..saved.jars[0], id: 2, name: "Jar 2" }
+}
+
+test "each jar keeps its own foil, lamps, time-lapse, project and letter, even after a reload" {
+  set_time_limit(2m)
+  tab = open_with_shelf(twins(2))
+  press_jar(tab, "Jar 2")
+  grow_for(tab, 1)
+  for button in ["Wrap all", "All lamps: Red", "Initial"] { tab.click(button) }
+  tab.type("Letter", "Q")
+
+  press_jar(tab, "Jar 1")
+  expect hue_at(tab, 20, 50) == :mud and tab.is_visible("Lamp 1: Daylight")
+  expect tab.attribute("Rainbow", "aria-selected") == "true"
+  tab.click("Initial")
+  expect tab.value("Letter") == "a"
+  tab.click("Time-lapse")
+  expect tab.attribute("Moment", "max") == "0"
+
+  press_jar(tab, "Jar 2")
+  expect tab.is_visible("Resume") and not tab.is_visible("Back to the jar")
+  reload(tab)
+  expect on_bench(tab) == "Jar 2" and tab.value("Letter") == "q"
+  expect hue_at(tab, 20, 50) == :silver and tab.is_visible("Lamp 1: Red")
+}
+
+test "a stroke or a snack that's under way doesn't land on the next jar" {
+  set_time_limit(2m)
+  tab = open_with_shelf(twins(2))
+  before = total(tab)
+  tab.click(each("Wrap", "Egg yolk"))
+  point_at_patch(tab, 20, 50)
+  tab.pointer_down()
+  tab.press_in(css("#jar-2"), "enter")
+  point_at_patch(tab, 21, 50)
+  tab.pointer_up()
+  expect on_bench(tab) == "Jar 2" and jar_in(tab) == Jar(1) and tab.is_disabled("Undo")
+  press_jar(tab, "Jar 1")
+  expect total(tab) == before and tab.is_disabled("Undo")
+}
+
+test "copying the bench jar, or pressing it, leaves it running with its foil to undo" {
+  tab = open_paused()
+  for button in ["Wrap all", "Resume", "Copy jar"] { tab.click(button) }
+  press_jar(tab, "Jar 1")
+  expect tab.is_visible("Pause") and tab.is_enabled("Undo")
+  press_jar(tab, "Jar 2")
+  expect tab.is_visible("Resume") and tab.is_disabled("Undo")
+}
+
+test "each small picture is of its own jar as it is now, without the foil" {
+  set_time_limit(2m)
+  tab = open_with_shelf(twins(2))
+  tab.set_frame_rate(4)
+  tab.click("Wrap all")
+  grow_for(tab, 8)
+  grown = tab.color_at(css("#jar-1 canvas"), 18.0, 52.0)
+  fresh = tab.color_at(css("#jar-2 canvas"), 18.0, 52.0)
+  expect grown.r < 60 and grown.a == 255 and (fresh.r, fresh.g, fresh.b) == (124, 98, 68)
+}
