@@ -18,11 +18,8 @@ import ./views/sulfur { SulfurLedger }
 import ./views/time_bar { TimeBar }
 import ./views/toolbox { FoilTools, SnackTools }
 
-// No handler fills a new jar without asking first.
-claim before shelf.fill_new_jar() { dialog.confirm returned true }
-
-// Nothing else replaces the jar, but for reading the saved one.
-claim never uses shelf.put_up except [shelf.fill_new_jar, saving.restore]
+// Nothing replaces the shelf, but for reading the saved one.
+claim never uses shelf.put_up except [saving.restore]
 
 view Page() {
   <main class="bench dark" on.keydown={commands.press(event)}>
@@ -58,7 +55,7 @@ view EmptyBench() {
 }
 
 view Bench() {
-  <div class="shelf panels"><ShelfOfJars/></div>
+  <ShelfOfJars/>
   <div class="middle">
     <Stage/>
     <TimeBar/>

@@ -4,6 +4,7 @@ import ../rules/design { Project }
 import ../rules/grid { Patch }
 import ../rules/letters { Letter }
 import ../rules/light { Foil, Lamp, Tier }
+import ../rules/recipe { Recipe }
 import ../rules/shelving { Shelf }
 import ../rules/snack { Snack }
 import ./hands
@@ -14,6 +15,11 @@ pub table Speed | label: Str | hours_a_second: F64 {
   slow          | "Slow"     | 6.0
   steady        | "Steady"   | 24.0
   fast          | "Fast"     | 96.0
+}
+
+pub table MudSource | label: Str {
+  fresh             | "Fresh"
+  same              | "Same as this jar"
 }
 
 // A slow device lets the jar fall behind, so that the page stays responsive.
@@ -50,7 +56,14 @@ fn start_on_another_jar(starts_paused: Bool) {
 
 pub fn fresh_seed() -> u32 { u32(Random.below(1_000_000_000)) }
 
-pub fn fill_new_jar() { put_up(Shelf(fresh_seed()), false) }
+pub fn fill_jar(recipe: Recipe, mud: MudSource) {
+  seed = match mud {
+    :fresh => fresh_seed()
+    :same => @current.seed
+  }
+
+  if @whole.fill_jar(seed, recipe) { start_on_another_jar(false) }
+}
 
 pub fn bring_to_bench(id: Int) {
   if @whole.bring_to_bench(id) { start_on_another_jar(true) }

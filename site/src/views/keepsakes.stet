@@ -1,6 +1,5 @@
-// Saving pictures of the jar, and starting another.
+// Saving pictures of the jar.
 import icons { Icon }
-import widgets/dialog
 import widgets/toasts
 import ../picture/photo { Photo }
 import ../picture/prints
@@ -20,9 +19,6 @@ pub view Keepsakes() {
       <button on.click={await download_filmstrip()}>
         <Icon name={icons.images}/>"Save filmstrip"
       </button>
-      <button on.click={await start_again()}>
-        <Icon name={icons.rotate_ccw}/>"New jar"
-      </button>
     </div>
   </section>
 }
@@ -38,18 +34,4 @@ fn download(photos: List<Photo>, name: Text) {
   } else {
     toasts.show("This browser couldn't make the picture.", kind: :error)
   }
-}
-
-fn start_again() {
-  detail = "Its colonies, its foil and its time-lapse will be gone."
-  if not await dialog.confirm(
-    "Tip this jar back in the pond?",
-    detail: detail,
-    accept: "Fill a new jar",
-    is_destructive: true,
-  ) {
-    return
-  }
-
-  shelf.fill_new_jar()
 }

@@ -1,5 +1,5 @@
-import test_tabs { BrowserTab, css, wait }
-import ../page_helpers { click_patch, grow_for, hue_at, open_paused }
+import test_tabs { BrowserTab, wait }
+import ../page_helpers { grow_for, open_paused }
 
 with test_tabs
 
@@ -25,23 +25,4 @@ test "a picture is of the moment that's showing, and a filmstrip is of five" {
   tab.click("Save picture")
   wait_for_pictures(tab, 2)
   expect saved_pictures(tab) == [("mud-filmstrip.png", 2552), ("mud-day-1.png", 536)]
-}
-
-test "a new jar has to be confirmed, and keeps nothing of the old one" {
-  set_time_limit(2m)
-  tab = open_paused()
-  grow_for(tab, 2)
-  click_patch(tab, 20, 50)
-  tab.click("All lamps: Red")
-  tab.click("New jar")
-  tab.press("escape")
-  expect tab.texts(css(".day")) == ["Day 2"] and hue_at(tab, 20, 50) == :silver
-
-  tab.click("Time-lapse")
-  tab.click("New jar")
-  tab.click("Fill a new jar")
-  expect tab.texts(css(".day")) == ["Day 0"] and hue_at(tab, 20, 50) == :mud
-  expect tab.is_disabled("Undo") and tab.is_visible("Lamp 1: Daylight") and tab.is_visible("Pause")
-  tab.click("Time-lapse")
-  expect tab.attribute("Moment", "max") == "0"
 }

@@ -1,3 +1,5 @@
+section.shelf { gap: 0 }
+
 /* A wooden back, with a plank that the jars stand on and their labels hang from. */
 .jars {
   --headroom: 80px;

@@ -8,10 +8,18 @@ import ../rules/jar { Jar }
 import ../rules/shelving { max_jars }
 import ../rules/specimen { Specimen }
 import ../state/shelf
+import ./new_jar { NewJarDialog }
 
 pub view ShelfOfJars() {
-  <section>
-    <h2>"Shelf"</h2>
+  var is_filling = false
+
+  live recipe = shelf.whole.on_bench().recipe
+
+  <section class="shelf panels">
+    <h2>
+      "Shelf"
+      <span class="recipe">"Egg: {@recipe.egg.label} · Paper: {@recipe.paper.label}"</span>
+    </h2>
     <ul class="jars" aria-label="Jars">
       for specimen in shelf.whole.jars {
         <li><ShelvedJar specimen={specimen}/></li>
@@ -21,11 +29,15 @@ pub view ShelfOfJars() {
       }
     </ul>
     <div class="buttons">
+      <button on.click={if shelf.whole.is_full() { say_it_is_full() } else { @is_filling = true }}>
+        <Icon name={icons.plus}/>"New jar"
+      </button>
       <button on.click={if not shelf.copy_jar() { say_it_is_full() }}>
         <Icon name={icons.copy_plus}/>"Copy jar"
       </button>
     </div>
   </section>
+  if @is_filling { <NewJarDialog on.close={@is_filling = false}/> }
 }
 
 view ShelvedJar(specimen: Specimen) {
