@@ -2,6 +2,7 @@
 import widgets/dialog
 import widgets/toasts
 import widgets/tooltips
+import ./rules/shelving { Shelf }
 import ./state/commands
 import ./state/lapse
 import ./state/saving
@@ -17,6 +18,10 @@ import ./views/stage { Stage }
 import ./views/sulfur { SulfurLedger }
 import ./views/time_bar { TimeBar }
 import ./views/toolbox { FoilTools, SnackTools }
+
+// No handler tips out a jar without asking first.
+claim before shelf.tip_out(_) { dialog.confirm returned true }
+claim never uses Shelf.tip_out except [shelf.tip_out]
 
 // Nothing replaces the shelf, but for reading the saved one.
 claim never uses shelf.put_up except [saving.restore]

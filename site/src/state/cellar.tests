@@ -1,4 +1,5 @@
 import test_tabs { BrowserTab, css, wait }
+import ../page_helpers { jar_names, on_bench }
 import ../picture/album { Album }
 import ../picture/photo
 import ../rules/design
@@ -60,6 +61,8 @@ test "a jar from before the shelf opens as Jar 1 with nothing lost, from a file 
     expect tab.texts(css(".day")) == ["Day 74"] and tab.value("Letter") == "r"
     expect tab.is_visible("The jar has too much sulfur. Bury a nail.")
     expect filed_shelf(tab)?.jars == [only]
+      and jar_names(tab) == "Jar 1"
+      and tab.is_disabled("Tip out")
     expect tab.stored_file("jar") is none and tab.stored(:local, "jar.parting") is none
   }
 }
@@ -84,6 +87,8 @@ test "a damaged jar is set aside with a message, and the first of the others tak
   tab.store_file(key, damaged)
   reload(tab)
   expect tab.is_visible(one_unread)
+    and jar_names(tab) == "Jar 1, Jar 3"
+    and on_bench(tab) == "Jar 1"
   wait(5s)
   expect filed_shelf(tab) == shelf_of([shelf.jars[0], shelf.jars[2]])
   expect tab.stored_file(key)?.body == damaged

@@ -75,6 +75,10 @@ pub fn copy_jar() -> Bool {
   @whole.copy_jar()
 }
 
+pub fn tip_out(id: Int) {
+  if @whole.tip_out(id) { start_on_another_jar(true) }
+}
+
 pub fn choose_project(project: Project) {
   @whole.choose_project(project)
   @revision += 1

@@ -1,12 +1,14 @@
 // The shelf of jars, and what can be done with the one that's on the bench.
 import browser
 import icons { Icon }
+import widgets/dialog
 import widgets/toasts
 import ../picture/photo { Colors }
 import ../rules/grid { columns, patch_count, rows }
 import ../rules/jar { Jar }
 import ../rules/shelving { max_jars }
 import ../rules/specimen { Specimen }
+import ../state/saving
 import ../state/shelf
 import ./new_jar { NewJarDialog }
 
@@ -34,6 +36,9 @@ pub view ShelfOfJars() {
       </button>
       <button on.click={if not shelf.copy_jar() { say_it_is_full() }}>
         <Icon name={icons.copy_plus}/>"Copy jar"
+      </button>
+      <button disabled={shelf.whole.jars.size == 1} on.click={offer_to_tip_out()}>
+        <Icon name={icons.trash}/>"Tip out"
       </button>
     </div>
   </section>
@@ -82,3 +87,25 @@ fn paint(canvas: HTMLCanvasElement, colors: Colors) {
 }
 
 fn say_it_is_full() { toasts.show("The shelf is full. Tip out a jar first.") }
+
+// The question goes if the shelf moves to another tab.
+action offer_to_tip_out() {
+  skip if running
+
+  await race(() => await ask_and_tip_out(), () => await until not saving.is_ready)
+}
+
+fn ask_and_tip_out() {
+  id = copy shelf.current_id
+  if await dialog.confirm(
+    "Tip “{shelf.whole.on_bench().name}” back in the pond?",
+    detail: "Its colonies, its foil and its time-lapse will be gone.",
+    accept: "Tip it out",
+    decline: "Keep it",
+    is_destructive: true,
+  ) {
+    shelf.tip_out(id)
+    await next_draw()
+    Window.focus("jar-{shelf.current_id}")
+  }
+}

@@ -1,4 +1,4 @@
-import test_tabs { BrowserTab, css, wait }
+import test_tabs { BrowserTab, css, open_tab, wait }
 import ../page_helpers {
   click_patch, grow_for, hue_at, jar_names, on_bench, open_paused, point_at_patch, press_jar, total,
 }
@@ -6,7 +6,7 @@ import ../rules/design
 import ../rules/jar { Jar, after_days }
 import ../rules/shelving { twins }
 import ../state/cellar { open_with_shelf }
-import ../state/saving { filed_shelf, jar_in, open_with_jar, reload }
+import ../state/saving { come_to, filed_shelf, jar_in, open_with_jar, reload }
 import ./warnings { too_rich }
 
 with test_tabs
@@ -110,4 +110,55 @@ test "each small picture is of its own jar as it is now, without the foil" {
   grown = tab.color_at(css("#jar-1 canvas"), 18.0, 52.0)
   fresh = tab.color_at(css("#jar-2 canvas"), 18.0, 52.0)
   expect grown.r < 60 and grown.a == 255 and (fresh.r, fresh.g, fresh.b) == (124, 98, 68)
+}
+
+test "on a full shelf, a new jar or a copy only says so" {
+  set_time_limit(2m)
+  tab = open_with_shelf(twins(6))
+  tab.click(each("New jar", "Copy jar"))
+  expect tab.is_visible("The shelf is full. Tip out a jar first.")
+  expect not tab.is_visible("Fill a new jar")
+  wait(5s)
+  expect filed_shelf(tab) == twins(6)
+}
+
+test "a jar is tipped out only after a yes, and a twin that takes its name isn't mistaken for it" {
+  set_time_limit(2m)
+  tab = open_with_shelf(twins(6))
+  press_jar(tab, "Jar 3")
+  for button in ["Wrap all", "Resume", "Tip out"] { tab.click(button) }
+  expect tab.is_visible("Tip “Jar 3” back in the pond?")
+  tab.click("Keep it")
+  tab.click("Tip out")
+  tab.press("escape")
+  expect jar_names(tab) == "Jar 1, Jar 2, Jar 3, Jar 4, Jar 5, Jar 6" and on_bench(tab) == "Jar 3"
+
+  tab.click("Tip out")
+  tab.click("Tip it out")
+  expect on_bench(tab) == "Jar 1" and tab.is_visible("Resume") and tab.is_disabled("Undo")
+  tab.click("Copy jar")
+  reload(tab)
+  expect jar_names(tab) == "Jar 1, Jar 2, Jar 4, Jar 5, Jar 6, Jar 3"
+  press_jar(tab, "Jar 3")
+  expect jar_in(tab) == Jar(1)
+}
+
+test "once the last spare is tipped out by keyboard, the focus is on the jar that's left" {
+  set_time_limit(2m)
+  tab = open_with_shelf(twins(2))
+  tab.press_in("Tip out", "enter")
+  tab.press_in("Tip it out", "enter")
+  expect jar_names(tab) == "Jar 2" and tab.is_disabled("Tip out") and tab.is_focused(css("#jar-2"))
+}
+
+test "a question goes when the shelf moves to another tab" {
+  set_time_limit(2m)
+  (button, answer) = each(("Tip out", "Tip it out"), ("New jar", "Fill a new jar"))
+  first = open_with_shelf(twins(2))
+  first.click(button)
+  expect first.is_visible(answer)
+  come_to(open_tab("/"))
+  expect not first.is_visible(answer)
+  come_to(first)
+  expect jar_names(first) == "Jar 1, Jar 2"
 }
