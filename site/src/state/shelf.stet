@@ -7,6 +7,7 @@ import ../rules/light { Foil, Lamp, Tier }
 import ../rules/recipe { Recipe }
 import ../rules/shelving { Shelf }
 import ../rules/snack { Snack }
+import ../rules/specimen { Name }
 import ./hands
 import ./lapse
 import ./saving
@@ -77,6 +78,11 @@ pub fn copy_jar() -> Bool {
 
 pub fn tip_out(id: Int) {
   if @whole.tip_out(id) { start_on_another_jar(true) }
+}
+
+pub fn rename(name: Name) {
+  @whole.rename(name)
+  @revision += 1
 }
 
 pub fn choose_project(project: Project) {

@@ -11,9 +11,11 @@ import ../rules/specimen { Specimen }
 import ../state/saving
 import ../state/shelf
 import ./new_jar { NewJarDialog }
+import ./rename { RenameDialog }
 
 pub view ShelfOfJars() {
   var is_filling = false
+  var is_renaming = false
 
   live recipe = shelf.whole.on_bench().recipe
 
@@ -37,12 +39,14 @@ pub view ShelfOfJars() {
       <button on.click={if not shelf.copy_jar() { say_it_is_full() }}>
         <Icon name={icons.copy_plus}/>"Copy jar"
       </button>
+      <button on.click={@is_renaming = true}><Icon name={icons.pencil}/>"Rename"</button>
       <button disabled={shelf.whole.jars.size == 1} on.click={offer_to_tip_out()}>
         <Icon name={icons.trash}/>"Tip out"
       </button>
     </div>
   </section>
   if @is_filling { <NewJarDialog on.close={@is_filling = false}/> }
+  if @is_renaming { <RenameDialog on.close={@is_renaming = false}/> }
 }
 
 view ShelvedJar(specimen: Specimen) {
