@@ -1,11 +1,13 @@
-import test_tabs { BrowserTab, css, wait }
-import ../page_helpers { jar_names, on_bench }
+import test_tabs { BrowserTab, css, open_tab, wait }
+import ../page_helpers { click_patch, jar_names, on_bench, press_jar }
 import ../picture/album { Album }
 import ../picture/photo
 import ../rules/design
+import ../rules/grid { patch_at }
 import ../rules/jar { Jar, after_eggs }
-import ../rules/packing { shelf_of }
+import ../rules/packing { shelf_of, with_full_album }
 import ../rules/recipe { usual_recipe }
+import ../views/rename { rename_to }
 import ./saving { come_to, filed_shelf, manifest_in, open_with_nothing_stored, reload }
 
 with test_tabs
@@ -163,4 +165,57 @@ test "a tab that slept through losing the shelf doesn't drop the jars that were 
   come_to(tab)
   wait(5s)
   expect filed_shelf(tab) == three_jars()
+}
+
+// Reloads as a browser does when it drops every file that the page began to write as it went.
+fn reload_without_new_files(tab: BrowserTab) {
+  keys = manifest_in(tab).files() + [Text(manifest_key)]
+  files = keys.map(key => tab.stored_file(key)?.body)
+
+  // A tab that's asked for the shelf leaves a parting copy, and writes nothing else.
+  tab.store(:local, turn.request_key, tab.stored(:local, turn.turn_key))
+  expect tab.is_visible("Tend it here") and keys.map(key => tab.stored_file(key)?.body) == files
+  reload(tab)
+}
+
+test "with six full time-lapses, changes to three outlast a sudden reload, and so does a tipping out" {
+  set_time_limit(5m)
+  var expected = shelf_of(List.filled_by(6, at => with_full_album(at + 1)))
+  tab = open_with_shelf(expected)
+  tab.click("Egg yolk")
+  for id in [1, 3, 5] {
+    press_jar(tab, "Jar {id}")
+    click_patch(tab, 20, 50)
+    _ = expected.bring_to_bench(id)
+    expect expected.bury(:egg, patch_at(20, 50))
+  }
+
+  rename_to(tab, "Pond two")
+  expected.rename("Pond two")
+  reload(tab)
+  expect on_bench(tab) == "Pond two" and filed_shelf(tab) == expected
+
+  for button in ["Tip out", "Tip it out"] { tab.click(button) }
+  reload(tab)
+  expect jar_names(tab) == "Jar 1, Jar 2, Jar 3, Jar 4, Jar 6"
+  second = open_tab("/")
+  come_to(second)
+  expect jar_names(second) == "Jar 1, Jar 2, Jar 3, Jar 4, Jar 6" and tab.is_visible("Tend it here")
+}
+
+test "twins that have no files yet outlast a sudden reload, even if their original is tipped out" {
+  set_time_limit(5m)
+  var expected = shelf_of([with_full_album(1)])
+  tab = open_with_shelf(expected)
+  tab.set_storage_full(true)
+  for _ in 0..5 {
+    tab.click("Copy jar")
+    expect expected.copy_jar()
+  }
+
+  for button in ["Tip out", "Tip it out"] { tab.click(button) }
+  expect expected.tip_out(1)
+  tab.set_storage_full(false)
+  reload_without_new_files(tab)
+  expect filed_shelf(tab) == expected
 }

@@ -4,7 +4,7 @@
 pub const turn_key = "jar.turn"
 
 // The name of a turn that another tab is waiting for.
-const request_key = "jar.request"
+pub const request_key = "jar.request"
 
 // A tab that has crashed or been frozen never answers.
 const patience = 1s
