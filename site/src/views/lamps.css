@@ -12,10 +12,9 @@
   margin-block: calc(var(--jar-width) * 66 / 472) calc(var(--jar-width) * 14 / 472);
 }
 
-.stand::before {
-  content: "";
+.pole {
   position: absolute;
-  inset: 6% auto calc(var(--jar-width) * -14 / 472) 4px;
+  inset: 6% auto calc(var(--jar-width) * -14 / 472) 0;
   width: 4px;
   border-radius: 2px;
   background: linear-gradient(90deg, #6d675d, #35322d);
@@ -49,12 +48,20 @@
   box-shadow: 9px 0 14px -3px var(--glow);
 }
 
+/* The arm that holds it out from the pole. */
+.bulb::before {
+  content: "";
+  position: absolute;
+  inset: 15px 100% 15px -3px;
+  background: #57524a;
+}
+
 .lamp:hover .bulb { filter: brightness(1.3) }
 
 .color {
   position: absolute;
   top: calc(50% + 22px);
-  left: 11px;
+  left: 14px;
   font-size: 0.66rem;
   color: var(--foreground);
   text-shadow: 0 1px 3px #000;

@@ -5,6 +5,7 @@ import ../state/shelf
 
 pub view LampStand() {
   <div class="stand" role="group" aria-label="Lamps">
+    <span class="pole"></span>
     for tier in 0..tier_count {
       lamp = lapse.shown.lamps[tier]
       <button

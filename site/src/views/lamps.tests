@@ -24,3 +24,14 @@ test "red grows green and amber grows purple, the other way up from daylight" {
   expect [3, 20, 48, 60, 86].map(row => hue_at(tab, 27, row))
     == [:teal, :rust, :green, :purple, :black]
 }
+
+test "each lamp's label is well clear of the pole and the jar" {
+  tab = open_paused()
+  for (width, height) in [(1366, 820), (390, 800)] {
+    tab.resize(width, height)
+    (pole, jar) = (tab.bounding_box(css(".pole")), tab.bounding_box(css(".jar canvas")))
+    for label in tab.bounding_boxes(css(".lamp .color")) {
+      expect label.x >= pole.x + pole.width + 8.0 and label.x + label.width <= jar.x
+    }
+  }
+}
