@@ -116,6 +116,9 @@ body {
   color: var(--muted-foreground);
 }
 
+/* A question may have a jar's name in it, which can be one long word. */
+dialog.confirm { overflow-wrap: anywhere }
+
 .microbe-teal { --microbe: #3fc1b0 }
 .microbe-rust { --microbe: #e8802a }
 .microbe-cream { --microbe: #faeece }

@@ -1,6 +1,6 @@
 ul {
   display: grid;
-  gap: 0.45rem;
+  gap: 0.25rem;
   margin: 0;
   padding: 0;
 }

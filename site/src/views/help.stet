@@ -28,6 +28,10 @@ pub view Help() {
         <strong>"If something won't grow, "</strong>
         "point at the place. The list of microbes says what each one is missing there."
       </li>
+      <li>
+        <strong>"Only the jar on the bench ages. "</strong>
+        "Copy it to keep a picture, or fill another with the same mud to compare two recipes."
+      </li>
     </ul>
     <h3>"Keys"</h3>
     <p>

@@ -10,7 +10,7 @@ import ../state/shelf
 const filmstrip_size = 5
 
 pub view Keepsakes() {
-  <section>
+  <section class="keep">
     <h2>"Keep"</h2>
     <div class="buttons">
       <button on.click={await download([copy lapse.shown], "mud-day-{lapse.shown.day()}.png")}>

@@ -6,8 +6,8 @@
 
 svg {
   flex: none;
-  width: 132px;
-  height: 132px;
+  width: 122px;
+  height: 122px;
   border: 4px solid #8b8476;
   border-radius: 50%;
   overflow: hidden;

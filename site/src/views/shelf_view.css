@@ -52,7 +52,7 @@ li {
   gap: 0;
   width: 100%;
   height: 100%;
-  padding: 0 2px;
+  padding: 0 3px;
   border-radius: 6px;
   font-size: 0.76rem;
   line-height: 1.2;

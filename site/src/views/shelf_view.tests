@@ -4,10 +4,12 @@ import ../page_helpers {
 }
 import ../rules/design
 import ../rules/jar { Jar, after_days }
+import ../rules/recipe { filled }
 import ../rules/shelving { twins }
 import ../state/cellar { open_with_shelf }
 import ../state/saving { come_to, filed_shelf, jar_in, open_with_jar, reload }
-import ./warnings { too_rich }
+import ./rename { rename_to }
+import ./warnings { hungry, is_in_window, too_rich }
 
 with test_tabs
 
@@ -161,4 +163,37 @@ test "a question goes when the shelf moves to another tab" {
   expect not first.is_visible(answer)
   come_to(first)
   expect jar_names(first) == "Jar 1, Jar 2"
+}
+
+test "six of the widest names overlap nothing, and a laptop shows them with the score and warnings" {
+  set_time_limit(4m)
+  tab = open_with_jar(filled(1, :plenty, :no_paper))
+  for button in ["Initial", "Egg yolk"] { tab.click(button) }
+  for _ in 0..5 { tab.click("Copy jar") }
+  for id in 1..=6 {
+    press_jar(tab, "Jar {id}")
+    rename_to(tab, "W".repeat(24))
+  }
+
+  tab.scroll_by(css(".score"), 0.0, -5000.0)
+  for id in 1..=6 { expect is_in_window(tab, css("#jar-{id}"), 1366, 820) }
+  for target in [css(".score"), css("p", text: too_rich), css("p", text: hungry)] {
+    expect is_in_window(tab, target, 1366, 820)
+  }
+
+  for (width, height) in [(1366, 820), (390, 800)] {
+    tab.resize(width, height)
+    parts = tab.bounding_boxes(
+      css(
+        ".glass, .jar-name, .jar-day, .plate, .recipe, .shelf .buttons > *, .title, .middle, .tools, .notes"
+      )
+    )
+    for at, part in parts { expect not parts[..at].any(other => other.overlaps(part)) }
+    expect not tab.overflows_horizontally(css("html, .jar-name"))
+    for button in ["Rename", "Tip out"] {
+      tab.click(button)
+      expect not tab.overflows_horizontally(css("html, dialog"))
+      tab.press("escape")
+    }
+  }
 }

@@ -89,7 +89,7 @@ fn rich_and_hungry() -> Jar {
   jar
 }
 
-fn is_in_window(tab: BrowserTab, target: Str, width: Int, height: Int) -> Bool {
+pub fn is_in_window(tab: BrowserTab, target: Str, width: Int, height: Int) -> Bool {
   box = tab.bounding_box(target)
   0.0 <= box.x
     and box.x + box.width <= F64(width)
