@@ -4,7 +4,7 @@ import ./growth { Life }
 import ./luck
 import ./mud { Mud, Sediment, usual_iron }
 import ./noise
-import ./recipe { Recipe }
+import ./recipe { Recipe, usual_recipe }
 import ./species { species_count }
 import ./terrain { Terrain }
 
@@ -38,6 +38,27 @@ fn fresh_mud(seed: u32, recipe: Recipe, patch: Patch, has_crumb: Bool) -> Mud {
     paper: (if row > 55 { 45 } else { 15 }) * paper_percent * Int(recipe.paper.helpings),
     has_crumb,
   }
+}
+
+pub proof fn only_plenty_adds_sulfur(seed: u32, terrain: Terrain, recipe: Recipe) {
+  require recipe.egg != :plenty
+
+  claim fresh_sediment(seed, terrain, recipe).sum(Mud.sulfur)
+    <= fresh_sediment(seed, terrain, usual_recipe).sum(Mud.sulfur)
+
+  compare_by_patch(
+    fresh_sediment(seed, terrain, recipe),
+    fresh_sediment(seed, terrain, usual_recipe),
+  )
+}
+
+proof fn compare_by_patch(poorer: [Mud], richer: [Mud]) {
+  require poorer.size == richer.size
+  require every patch in 0..poorer.size { poorer[patch].sulfur() <= richer[patch].sulfur() }
+
+  claim poorer.sum(Mud.sulfur) <= richer.sum(Mud.sulfur)
+
+  if poorer.size > 0 { compare_by_patch(poorer[1..], richer[1..]) }
 }
 
 // Each crumb brings one spore of every species.

@@ -117,6 +117,8 @@ pub fn Shelf.tip_out(edit self, id: Int) -> Bool {
 
 // "Jar N", with the lowest number that no jar's name has.
 fn Shelf.free_name(self) -> Name {
+  claim every other in @jars { other.name != result }
+
   var number = 1
   while @jars.any(other => other.name == "Jar {number}") { number += 1 }
   Name("Jar {number}")

@@ -1,10 +1,14 @@
 // What the page reports about a jar.
+import ./filling
 import ./grid { Patch, Row, columns, patch_at, patch_count }
 import ./growth
 import ./jar { Jar }
+import ./luck
 import ./mud { Mud, usual_iron }
+import ./recipe { Recipe }
 import ./snack { Snack }
 import ./species { Factor, Species, is_supported, species_count }
+import ./terrain
 
 // A colony has to be larger than this to color its patch.
 const faintest = 60
@@ -128,10 +132,14 @@ pub fn is_too_rich(jar: Jar, usual: Int) -> Bool {
 }
 
 // Nothing changes a jar's seed, and only an egg changes its total, whatever its foil and lamps.
-pub proof fn is_never_too_rich_without_an_egg(seed: u32, later: Jar) {
-  require later.seed == Jar(seed).seed and later.sulfur() == Jar(seed).sulfur()
+pub proof fn is_never_too_rich_without_an_egg(seed: u32, recipe: Recipe, later: Jar) {
+  require recipe.egg != :plenty
+  require later.seed == Jar(seed, recipe: recipe).seed
+    and later.sulfur() == Jar(seed, recipe: recipe).sulfur()
 
   claim not is_too_rich(later, usual_sulfur(later.seed))
+
+  filling.only_plenty_adds_sulfur(luck.mix(seed, -1), terrain.from_seed(seed), recipe)
 }
 
 // The average amount of something along one row.
