@@ -1,0 +1,86 @@
+#!/usr/bin/env node
+// The largest shelf, in a browser with its real limits, reloaded at once after each change.
+import assert from "node:assert/strict";
+import { withPage } from "./chromium.mjs";
+
+await withPage(async ({ send, run }) => {
+  // A page that's still loading can't answer.
+  async function until(condition) {
+    while (!await run(condition).catch(() => false)) await new Promise((go) => setTimeout(go, 20));
+  }
+
+  const texts = (selector) => run((selector) => [...document.querySelectorAll(selector)].map((it) => it.textContent), selector);
+  const pressJar = (at) => run((at) => document.querySelectorAll(".shelved")[at].click(), at);
+  const click = (label) => run((label) => {
+    [...document.querySelectorAll("button")].find((button) => (button.ariaLabel ?? button.textContent) === label).click();
+  }, label);
+
+  async function reload() {
+    await run(() => { window.isGoing = true; location.reload(); });
+    await until(() => !window.isGoing && document.querySelector(".jar canvas") !== null);
+  }
+
+  async function buryEgg() {
+    await click("Egg yolk");
+    const box = await run(() => document.querySelector(".jar canvas").getBoundingClientRect().toJSON());
+    const press = { x: box.x + box.width / 2, y: box.y + box.height / 2, button: "left", clickCount: 1 };
+    await send("Input.dispatchMouseEvent", { type: "mousePressed", ...press });
+    await send("Input.dispatchMouseEvent", { type: "mouseReleased", ...press });
+  }
+
+  const total = async () => Number((await texts(".total"))[0].replace(/\D/g, ""));
+
+  // How many eggs each jar has had. Each must also have all of its photos.
+  async function eggs() {
+    const counts = [];
+    for (const at of (await texts(".jar-name")).keys()) {
+      await pressJar(at);
+      counts.push((await total() - firstTotal) / 420_000);
+      await click("Time-lapse");
+      assert.equal(await run(() => document.querySelector("[aria-label=Moment]").max), "119");
+      await click("Back to the jar");
+    }
+
+    return counts;
+  }
+
+  await until(() => document.querySelector(".jar canvas") !== null);
+  const firstTotal = await total();
+  await click("Fast");
+  await until(() => Number(document.querySelector(".day").textContent.slice(4)) > 30);
+
+  console.log("five copies of a running jar are kept");
+  for (let copies = 0; copies < 5; copies++) await click("Copy jar");
+  await reload();
+  assert.deepEqual(await eggs(), [0, 0, 0, 0, 0, 0]);
+
+  console.log("eggs in three jars and a new name are kept");
+  for (const at of [0, 2, 4]) {
+    await pressJar(at);
+    await buryEgg();
+  }
+
+  await click("Rename");
+  await send("Input.insertText", { text: "Pond two" });
+  await click("Save name");
+  await reload();
+  assert.deepEqual(await texts("[aria-current=true] .jar-name"), ["Pond two"]);
+  assert.deepEqual(await eggs(), [1, 0, 1, 0, 1, 0]);
+
+  console.log("an egg in every jar is kept, while each runs");
+  for (let at = 0; at < 6; at++) {
+    await pressJar(at);
+    await click("Fast");
+    await buryEgg();
+  }
+
+  await reload();
+  assert.deepEqual(await eggs(), [2, 1, 2, 1, 2, 1]);
+
+  console.log("a jar that's tipped out stays gone");
+  await pressJar(1);
+  await click("Tip out");
+  await click("Tip it out");
+  await reload();
+  assert.deepEqual(await eggs(), [2, 2, 1, 2, 1]);
+});
