@@ -29,7 +29,7 @@ body {
   justify-content: space-evenly;
   gap: 1rem 1.5rem;
   min-height: 100dvh;
-  padding: 1rem 1.25rem;
+  padding: 1rem 1.25rem 0.4rem;
   background: none;
 }
 

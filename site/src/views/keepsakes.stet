@@ -13,10 +13,13 @@ pub view Keepsakes() {
   <section class="keep">
     <h2>"Keep"</h2>
     <div class="buttons">
-      <button on.click={await download([copy lapse.shown], "mud-day-{lapse.shown.day()}.png")}>
+      <button
+        class="small"
+        on.click={await download([copy lapse.shown], "mud-day-{lapse.shown.day()}.png")}
+      >
         <Icon name={icons.camera}/>"Save picture"
       </button>
-      <button on.click={await download_filmstrip()}>
+      <button class="small" on.click={await download_filmstrip()}>
         <Icon name={icons.images}/>"Save filmstrip"
       </button>
     </div>

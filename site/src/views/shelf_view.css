@@ -2,7 +2,7 @@ section.shelf { gap: 0 }
 
 /* A wooden back, with a plank that the jars stand on and their labels hang from. */
 .jars {
-  --headroom: 80px;
+  --headroom: 76px;
   --plank: 14px;
 
   position: relative;

@@ -33,14 +33,19 @@ pub view ShelfOfJars() {
       }
     </ul>
     <div class="buttons">
-      <button on.click={if shelf.whole.is_full() { say_it_is_full() } else { @is_filling = true }}>
+      <button
+        class="small"
+        on.click={if shelf.whole.is_full() { say_it_is_full() } else { @is_filling = true }}
+      >
         <Icon name={icons.plus}/>"New jar"
       </button>
-      <button on.click={if not shelf.copy_jar() { say_it_is_full() }}>
+      <button class="small" on.click={if not shelf.copy_jar() { say_it_is_full() }}>
         <Icon name={icons.copy_plus}/>"Copy jar"
       </button>
-      <button on.click={@is_renaming = true}><Icon name={icons.pencil}/>"Rename"</button>
-      <button disabled={shelf.whole.jars.size == 1} on.click={offer_to_tip_out()}>
+      <button class="small" on.click={@is_renaming = true}>
+        <Icon name={icons.pencil}/>"Rename"
+      </button>
+      <button class="small" disabled={shelf.whole.jars.size == 1} on.click={offer_to_tip_out()}>
         <Icon name={icons.trash}/>"Tip out"
       </button>
     </div>
