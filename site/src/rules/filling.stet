@@ -45,20 +45,6 @@ pub proof fn only_plenty_adds_sulfur(seed: u32, terrain: Terrain, recipe: Recipe
 
   claim fresh_sediment(seed, terrain, recipe).sum(Mud.sulfur)
     <= fresh_sediment(seed, terrain, usual_recipe).sum(Mud.sulfur)
-
-  compare_by_patch(
-    fresh_sediment(seed, terrain, recipe),
-    fresh_sediment(seed, terrain, usual_recipe),
-  )
-}
-
-proof fn compare_by_patch(poorer: [Mud], richer: [Mud]) {
-  require poorer.size == richer.size
-  require every patch in 0..poorer.size { poorer[patch].sulfur() <= richer[patch].sulfur() }
-
-  claim poorer.sum(Mud.sulfur) <= richer.sum(Mud.sulfur)
-
-  if poorer.size > 0 { compare_by_patch(poorer[1..], richer[1..]) }
 }
 
 // Each crumb brings one spore of every species.
