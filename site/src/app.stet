@@ -36,7 +36,7 @@ view Page() {
       </p>
       if saving.is_failing {
         <div class="alert danger" role="alert">
-          "This browser isn't saving your jar, so it won't be here next time."
+          "This browser isn't saving your shelf, so it won't be here next time."
         </div>
       }
     </header>
@@ -54,7 +54,7 @@ view Page() {
 
 view EmptyBench() {
   <div class="middle empty-bench">
-    <p role="status">"Your jar has moved to another tab."</p>
+    <p role="status">"Your shelf has moved to another tab."</p>
     <button class="primary" on.click={saving.ask_for_jar()}>"Tend it here"</button>
   </div>
 }

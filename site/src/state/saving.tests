@@ -227,7 +227,7 @@ test "a tab that has given up the jar says so, and comes back with none of its o
   first.click("Time-lapse")
   second = open_tab("/")
   wait_until_ready(second)
-  expect first.is_visible("Your jar has moved to another tab.") and second.is_disabled("Wrap all")
+  expect first.is_visible("Your shelf has moved to another tab.") and second.is_disabled("Wrap all")
   first.press("t")
   come_to(first)
   expect first.is_visible("Resume") and first.is_disabled("Undo") and first.is_disabled("Wrap all")
@@ -330,7 +330,7 @@ test "a saved jar that can't be read is set aside" {
   expect tab.stored_file("jar.unread")?.text() == "mud"
 }
 
-const not_saving = "This browser isn't saving your jar, so it won't be here next time."
+const not_saving = "This browser isn't saving your shelf, so it won't be here next time."
 
 test "a full disk is reported" {
   tab = open_paused()
