@@ -121,6 +121,54 @@ spec fn is_within_two(a: Patch, b: Patch) -> Bool {
   (a.column() - b.column()).abs() <= 2 and (a.row() - b.row()).abs() <= 2
 }
 
+// Uses the tweezers, and returns the snacks that came out.
+pub fn Jar.take_out(edit self, patch: Patch) -> List<Snack> {
+  claim identical(self, Jar { ..old self, sediment: @sediment })
+  claim result.is_empty() == identical(self, old self)
+
+  // All the paper, nail and tablet in reach goes. Nothing else does, there or anywhere.
+  claim every other in 0..patch_count {
+    @sediment[other]
+      == if is_under_snack(patch, other) {
+        Mud { ..old @sediment[other], paper: 0, nail: 0, tablet: 0 }
+      } else {
+        old @sediment[other]
+      }
+  }
+
+  // It names just the snacks that the jar now has less of, in the order of their table.
+  claim result == Snack.all.filter(snack => has_less(snack, old @sediment, @sediment))
+
+  var taken = List<Snack>()
+  for snack in Snack.all {
+    if take_around(edit @sediment, snack, patch) { taken.push(snack) }
+  }
+
+  taken
+}
+
+fn take_around(edit sediment: Sediment, snack: Snack, patch: Patch) -> Bool {
+  var is_found = false
+  for (right, down) in piece_offsets {
+    landing = grid.nearest_patch(patch.column() + right, patch.row() + down)
+    if snack.take_from(edit sediment[landing]) { is_found = true }
+  }
+
+  is_found
+}
+
+// Whether a snack at `middle` covers the other patch. That's five by five, without the corners.
+spec fn is_under_snack(middle: Patch, other: Patch) -> Bool {
+  is_within_two(middle, other)
+    and (middle.column() - other.column()).abs() + (middle.row() - other.row()).abs() < 4
+}
+
+spec fn has_less(snack: Snack, before: Sediment, after: Sediment) -> Bool {
+  any patch in 0..patch_count {
+    snack.amount_in(after[patch]) < snack.amount_in(before[patch])
+  }
+}
+
 // What happens by itself.
 
 pub fn Jar.pass_hour(edit self) {

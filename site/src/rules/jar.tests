@@ -178,3 +178,70 @@ test "paper sends up bubbles" {
   expect jar.bury(:paper, patch_at(27, 80))
   expect after_days(jar, 3).bubbles.size > plain.bubbles.size + 8
 }
+
+// The tweezers.
+
+pub fn filled_with_no_paper() -> Jar { recipe.filled(1, :a_little, :no_paper) }
+
+pub fn topmost_mud(jar: Jar, column: Int) -> Int {
+  var row = 0
+  while jar.terrain[patch_at(column, row)].is_water { row += 1 }
+  row
+}
+
+pub fn nail_pieces(jar: Jar) -> Int { jar.sediment.sum(mud => mud.nail) / 30_000 }
+
+test "the tweezers undo a fresh snack wherever it's buried, even at an edge or by the water" {
+  set_time_limit(2m)
+  (snack, bare) = (each(Snack.paper, Snack.nail, Snack.tablet), filled_with_no_paper())
+  for column in [0, 1, 2, 27, 51, 52, 53] {
+    for row in [topmost_mud(bare, column), 40, 87, 88, 89] {
+      var jar = copy bare
+      expect jar.bury(snack, patch_at(column, row))
+      expect jar.take_out(patch_at(column, row)) == [snack] and jar == bare
+      expect jar.take_out(patch_at(column, row)) == [] and jar == bare
+    }
+  }
+}
+
+test "the tweezers at one edge don't reach round to the other" {
+  (near, far) = each((0, 53), (53, 0))
+  var jar = filled_with_no_paper()
+  expect jar.bury(:nail, patch_at(far, 40))
+  expect jar.take_out(patch_at(near, 40)) == [] and nail_pieces(jar) == 21
+}
+
+test "the tweezers leave egg, whether it was buried or came with the jar" {
+  var jar = Jar(1)
+  before = jar.sediment.sum(Mud.sulfur)
+  for snack in [Snack.tablet, :nail, :egg] { expect jar.bury(snack, patch_at(27, 85)) }
+  expect jar.take_out(patch_at(27, 85)) == [:paper, :nail, :tablet]
+  expect jar.take_out(patch_at(27, 85)) == []
+  expect jar.sediment[patch_at(27, 85)].egg == 21_000
+  expect jar.sediment.sum(Mud.sulfur) == before + 420_000
+}
+
+test "a piece that a bubble has carried out of reach stays" {
+  var jar = filled_with_no_paper()
+  expect jar.bury(:nail, patch_at(27, 60))
+  for column in 26..=28 {
+    jar = with_bubble(jar, Bubble { column, depth: 58 * 4, seed: u32(column) })
+  }
+
+  jar = after_days(jar, 1)
+  expect jar.take_out(patch_at(27, 60)) == [:nail] and jar.take_out(patch_at(27, 60)) == []
+  expect jar.sediment.any(mud => mud.nail > 0)
+}
+
+test "purple returns where a tablet is taken out, though its oxygen stays at first" {
+  set_time_limit(2m)
+  patch = patch_at(27, 48)
+  var left = after_days(Jar(each(1, 2, 3)), 14)
+  expect leader(left, patch) == :purple and left.bury(:tablet, patch)
+  left = after_days(left, 3)
+  var mended = copy left
+  expect mended.take_out(patch) == [:paper, :tablet]
+  expect mended.sediment[patch].oxygen == left.sediment[patch].oxygen and mended.life == left.life
+  expect leader(after_days(mended, 14), patch) == :purple
+  expect leader(after_days(left, 14), patch) is some(:rust | :teal)
+}

@@ -141,3 +141,9 @@ pub fn Shelf.bury(edit self, snack: Snack, patch: Patch) -> Bool {
 
   @jars[@bench].jar.bury(snack, patch)
 }
+
+pub fn Shelf.take_out(edit self, patch: Patch) -> List<Snack> {
+  claim if result.is_empty() { identical(self, old self) }
+
+  @jars[@bench].jar.take_out(patch)
+}

@@ -31,7 +31,7 @@ test "only the bench jar can be tipped out, and not if it's the only one" {
   expect not shelf.tip_out(3) and names(shelf) == "Jar 3"
 }
 
-type Care = hour | photo | lamp(Tier, Lamp) | snack(Snack, Patch)
+type Care = hour | photo | lamp(Tier, Lamp) | snack(Snack, Patch) | tweezers(Patch)
 type Routine = List<Care> where it.size <= 12
 
 fn tend(edit shelf: Shelf, routine: [Care]) {
@@ -41,6 +41,7 @@ fn tend(edit shelf: Shelf, routine: [Care]) {
       :photo => shelf.take_photo()
       :lamp(tier, lamp) => shelf.set_lamp(tier, lamp)
       :snack(snack, patch) => _ = shelf.bury(snack, patch)
+      :tweezers(patch) => _ = shelf.take_out(patch)
     }
   }
 }

@@ -60,3 +60,14 @@ pub fn Snack.add_piece(self, edit mud: Mud) {
     :tablet => mud.tablet += 70_000
   }
 }
+
+// Takes all of this snack out of the mud, and returns whether any came out. Egg never does, since
+// it's sulfur, and a jar's total only changes when some is added.
+pub fn Snack.take_from(self, edit mud: Mud) -> Bool {
+  match self {
+    :egg => false
+    :paper => replace(edit mud.paper, 0) > 0
+    :nail => replace(edit mud.nail, 0) > 0
+    :tablet => replace(edit mud.tablet, 0) > 0
+  }
+}
