@@ -8,13 +8,13 @@ import ../rules/snack { Snack }
 import ./lapse
 import ./shelf
 
-pub type Tool = look | wrap | peel | bury(Snack)
+pub type Tool = look | wrap | peel | bury(Snack) | tweezers
 
 // A stroke belongs to the pointer that began it, and keeps the way it began even if the tool
 // changes.
 data Stroke { pointer: Int, last: Spot, is_covering: Bool, foil_before: Foil }
 
-// A snack can't be dug up again, so it's only buried if the pointer is let go where it was pressed.
+// Snacks and tweezers can't be undone, so they only act if the press ends where it began.
 data SnackPress { pointer: Int, spot: Spot }
 
 pub var tool = Tool.wrap
@@ -47,7 +47,7 @@ pub fn press(pointer: Int, at: Spot) {
       @stroke = Stroke { pointer, last: at, is_covering: @tool == :wrap, foil_before }
       move_to(pointer, at)
     }
-    :bury(_) => @snack_press = SnackPress { pointer, spot: at }
+    :bury(_) | :tweezers => @snack_press = SnackPress { pointer, spot: at }
   }
 }
 
@@ -66,13 +66,13 @@ pub fn move_to(pointer: Int, to: Spot) {
 
 pub fn release(pointer: Int) {
   if @snack_press is some(begun) and begun.pointer == pointer and are_close(begun.spot, @spot) {
-    bury_at(begun.spot.nearest_patch())
+    finish_press(begun.spot.nearest_patch())
   }
 
   cancel(pointer)
 }
 
-// Ends a gesture without burying anything, as when a finger starts to scroll the page.
+// Ends a gesture without burying or taking out anything, as when a finger starts to scroll.
 pub fn cancel(pointer: Int) {
   if @snack_press?.pointer == pointer { @snack_press = none }
   if @stroke?.pointer == pointer { end_stroke() }
@@ -82,10 +82,18 @@ fn are_close(a: Spot, b: Spot) -> Bool {
   (a.column - b.column).abs() <= 3 and (a.row - b.row).abs() <= 3
 }
 
-fn bury_at(patch: Patch) {
-  if not lapse.is_open and @tool is :bury(snack) and not shelf.bury(snack, patch) {
+fn finish_press(patch: Patch) {
+  if lapse.is_open { return }
+  if @tool == :tweezers {
+    toasts.show(news_of(shelf.take_out(patch)))
+  } else if @tool is :bury(snack) and not shelf.bury(snack, patch) {
     toasts.show("That's only water. Bury it in the mud below.")
   }
+}
+
+fn news_of(taken: [Snack]) -> Text {
+  if taken.is_empty() { return "Nothing to take out here." }
+  "Took out: {taken.map(snack => snack.label.lower_ascii()).join(", ")}."
 }
 
 // The keyboard draws as a pointer of its own, with a number that no real one has.

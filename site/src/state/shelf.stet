@@ -110,6 +110,12 @@ pub fn bury(snack: Snack, patch: Patch) -> Bool {
   @whole.bury(snack, patch)
 }
 
+pub fn take_out(patch: Patch) -> List<Snack> {
+  taken = @whole.take_out(patch)
+  if not taken.is_empty() { @revision += 1 }
+  taken
+}
+
 pub fn take_photo() {
   @whole.take_photo()
   @revision += 1

@@ -88,7 +88,7 @@ fn in_patches(pixels: F64) -> Int {
 
 // Marks that lie over the jar, and aren't part of its picture.
 view Overlay() {
-  // A brush can overhang the edge. The magnifier and a snack go to the nearest patch.
+  // A brush can overhang the edge. The other tools go to the nearest patch.
   live center = if hands.tool is :wrap | :peel { hands.spot } else { hands.aim.spot() }
 
   <svg
@@ -115,6 +115,6 @@ fn reach() -> F64 {
   match hands.tool {
     :look => 1.0
     :wrap | :peel => hands.brush.radius
-    :bury(_) => 2.5
+    :bury(_) | :tweezers => 2.5
   }
 }

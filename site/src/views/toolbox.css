@@ -30,13 +30,20 @@
 .actions button { padding-inline: 0.45rem }
 .actions label { margin-left: auto }
 
+/* Three buttons stand over two, since a third row would push the score off a laptop's screen. */
 .snacks {
   display: grid;
-  grid-template-columns: 1fr 1fr;
+  grid-template-columns: repeat(6, 1fr);
   gap: 0.3rem;
 }
 
-.snacks button { justify-content: start }
+.snacks button {
+  grid-column: span 2;
+  gap: 0.25rem;
+  padding-inline: 0.3rem;
+}
+
+.snacks button:nth-child(n + 4) { grid-column: span 3 }
 
 /* The hint changes with the snack, so it keeps room for the longest. */
 .snacks + .hint { min-height: 4.2em }

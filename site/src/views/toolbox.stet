@@ -62,10 +62,13 @@ pub view SnackTools() {
       for snack in Snack.all {
         <ToolButton tool={:bury(snack)} icon={icon_of(snack)} label={snack.label}/>
       }
+      <ToolButton tool={:tweezers} icon={icons.drafting_compass} label="Tweezers"/>
     </div>
     <p class="hint">
       if hands.tool is :bury(snack) {
         {effect(snack)}
+      } else if hands.tool == :tweezers {
+        "Press the jar to take out any paper, nail or tablet there that hasn't dissolved. Egg stays in, since sulfur never leaves the jar."
       } else {
         "Pick one, and then press the mud to bury it."
       }
