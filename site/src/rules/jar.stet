@@ -140,7 +140,19 @@ pub fn Jar.take_out(edit self, patch: Patch) -> List<Snack> {
   claim result == Snack.all.filter(snack => has_less(snack, old @sediment, @sediment))
 
   var taken = List<Snack>()
-  for snack in Snack.all {
+  for done, snack in Snack.all {
+    invariant taken == Snack.all[..done].filter(kind => has_less(kind, old @sediment, @sediment))
+    invariant every other in 0..patch_count {
+      every kind: Snack {
+        kind.amount_in(@sediment[other])
+          == if Int(kind) < done and is_under_snack(patch, other) {
+            kind.amount_in(kind.taken_from(old @sediment[other]))
+          } else {
+            kind.amount_in(old @sediment[other])
+          }
+      }
+    }
+
     if take_around(edit @sediment, snack, patch) { taken.push(snack) }
   }
 
@@ -148,8 +160,28 @@ pub fn Jar.take_out(edit self, patch: Patch) -> List<Snack> {
 }
 
 fn take_around(edit sediment: Sediment, snack: Snack, patch: Patch) -> Bool {
+  claim every other in 0..patch_count {
+    sediment[other]
+      == if is_under_snack(patch, other) {
+        snack.taken_from(old sediment[other])
+      } else {
+        old sediment[other]
+      }
+  }
+
+  claim result == has_less(snack, old sediment, sediment)
+
   var is_found = false
-  for (right, down) in piece_offsets {
+  for done, (right, down) in piece_offsets {
+    invariant is_found == has_less(snack, old sediment, sediment)
+    invariant every other in 0..patch_count {
+      (sediment[other] == snack.taken_from(old sediment[other]) and is_under_snack(patch, other))
+        or (sediment[other] == old sediment[other]
+          and not piece_offsets[..done].has(
+            (Patch(other).column() - patch.column(), Patch(other).row() - patch.row())
+          ))
+    }
+
     landing = grid.nearest_patch(patch.column() + right, patch.row() + down)
     if snack.take_from(edit sediment[landing]) { is_found = true }
   }

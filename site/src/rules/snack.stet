@@ -61,6 +61,16 @@ pub fn Snack.add_piece(self, edit mud: Mud) {
   }
 }
 
+// The mud once the tweezers have had this snack.
+pub spec fn Snack.taken_from(self, mud: Mud) -> Mud {
+  match self {
+    :egg => mud
+    :paper => Mud { ..mud, paper: 0 }
+    :nail => Mud { ..mud, nail: 0 }
+    :tablet => Mud { ..mud, tablet: 0 }
+  }
+}
+
 // Takes all of this snack out of the mud, and returns whether any came out. Egg never does, since
 // it's sulfur, and a jar's total only changes when some is added.
 pub fn Snack.take_from(self, edit mud: Mud) -> Bool {
