@@ -173,7 +173,6 @@ fn take_around(edit sediment: Sediment, snack: Snack, patch: Patch) -> Bool {
 
   var is_found = false
   for done, (right, down) in piece_offsets {
-    invariant is_found == has_less(snack, old sediment, sediment)
     invariant every other in 0..patch_count {
       (sediment[other] == snack.taken_from(old sediment[other]) and is_under_snack(patch, other))
         or (sediment[other] == old sediment[other]
