@@ -20,8 +20,9 @@ await withPage(async ({ send, run }) => {
     await until(() => !window.isGoing && document.querySelector(".jar canvas") !== null);
   }
 
-  async function buryEgg() {
-    await click("Egg yolk");
+  // Uses a tool in the middle of the jar.
+  async function use(tool) {
+    await click(tool);
     const box = await run(() => document.querySelector(".jar canvas").getBoundingClientRect().toJSON());
     const press = { x: box.x + box.width / 2, y: box.y + box.height / 2, button: "left", clickCount: 1 };
     await send("Input.dispatchMouseEvent", { type: "mousePressed", ...press });
@@ -57,7 +58,7 @@ await withPage(async ({ send, run }) => {
   console.log("eggs in three jars and a new name are kept");
   for (const at of [0, 2, 4]) {
     await pressJar(at);
-    await buryEgg();
+    await use("Egg yolk");
   }
 
   await click("Rename");
@@ -71,10 +72,23 @@ await withPage(async ({ send, run }) => {
   for (let at = 0; at < 6; at++) {
     await pressJar(at);
     await click("Fast");
-    await buryEgg();
+    await use("Egg yolk");
   }
 
   await reload();
+  assert.deepEqual(await eggs(), [2, 1, 2, 1, 2, 1]);
+
+  console.log("what the tweezers took from every jar stays out, and the eggs stay in");
+  for (const message of ["Took out: paper.", "Nothing to take out here."]) {
+    for (let at = 0; at < 6; at++) {
+      await pressJar(at);
+      await use("Tweezers");
+      assert.ok((await texts(".toast")).at(-1).includes(message));
+    }
+
+    await reload();
+  }
+
   assert.deepEqual(await eggs(), [2, 1, 2, 1, 2, 1]);
 
   console.log("a jar that's tipped out stays gone");

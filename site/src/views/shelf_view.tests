@@ -83,7 +83,7 @@ test "a stroke or a snack that's under way doesn't land on the next jar" {
   set_time_limit(2m)
   tab = open_with_shelf(twins(2))
   before = total(tab)
-  tab.click(each("Wrap", "Egg yolk"))
+  tab.click(each("Wrap", "Egg yolk", "Tweezers"))
   point_at_patch(tab, 20, 50)
   tab.pointer_down()
   tab.press_in(css("#jar-2"), "enter")
