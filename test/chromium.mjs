@@ -1,14 +1,16 @@
-// Opens the built site in Chromium, for input that Stet's page tests can't give.
+// Opens the built site in Chromium, for what Stet's page tests can't do.
 import { spawn } from "node:child_process";
 import { once } from "node:events";
 import { mkdtemp, readFile, rm } from "node:fs/promises";
 import { createServer } from "node:http";
 import { tmpdir } from "node:os";
 import { extname, join } from "node:path";
+import { setTimeout as sleep } from "node:timers/promises";
 
 const types = { ".html": "text/html", ".js": "text/javascript", ".css": "text/css" };
 
 async function serve(request, response) {
+  if (request.url === "/blank") return response.writeHead(200, { "content-type": "text/html" }).end();
   const path = request.url === "/" ? "/index.html" : request.url;
   const body = await readFile(join(process.env.SITE, path)).catch(() => null);
   response.writeHead(body ? 200 : 404, { "content-type": types[extname(path)] ?? "text/plain" });
@@ -31,14 +33,67 @@ function connect(browser) {
   });
 }
 
-// Calls `steps` with the page's `send`, for a command, and `run`, which calls a function in it.
-export async function withPage(steps) {
+// A tab in a window of its own. `send` gives it a command, and `run` calls a function in it.
+async function openTab(command, url) {
+  const { targetId } = await command("Target.createTarget", { url: "about:blank", newWindow: true });
+  const { sessionId } = await command("Target.attachToTarget", { targetId, flatten: true });
+  const send = (method, params) => command(method, params, sessionId);
+  const run = async (code, ...args) => {
+    const expression = `(${code})(...${JSON.stringify(args)})`;
+    const answer = await send("Runtime.evaluate", { expression, awaitPromise: true, returnByValue: true });
+    if (answer.exceptionDetails) throw Error(answer.result.description);
+    return answer.result.value;
+  };
+
+  // A page that's still loading can't answer.
+  async function until(condition, ...args) {
+    const deadline = Date.now() + 90_000;
+    while (!await run(condition, ...args).catch(() => false)) {
+      if (Date.now() > deadline) throw Error(`it never came true that ${condition} ${args}`);
+      await sleep(20);
+    }
+  }
+
+  const shows = (selector) => until((selector) => !window.isGoing && document.querySelector(selector) !== null, selector);
+  const texts = (selector) => run((selector) => [...document.querySelectorAll(selector)].map((it) => it.textContent), selector);
+  const total = async () => Number((await texts(".total"))[0].replace(/\D/g, ""));
+  const pressJar = (at) => run((at) => document.querySelectorAll(".shelved")[at].click(), at);
+  const click = (label) => run((label) => {
+    [...document.querySelectorAll("button")].find((button) => (button.ariaLabel ?? button.textContent) === label).click();
+  }, label);
+
+  async function reload() {
+    await run(() => { window.isGoing = true; location.reload(); });
+    await shows(".jar canvas");
+  }
+
+  // Uses a tool in the middle of the jar.
+  async function use(tool) {
+    await click(tool);
+    const box = await run(() => document.querySelector(".jar canvas").getBoundingClientRect().toJSON());
+    const press = { x: box.x + box.width / 2, y: box.y + box.height / 2, button: "left", clickCount: 1 };
+    await send("Input.dispatchMouseEvent", { type: "mousePressed", ...press });
+    await send("Input.dispatchMouseEvent", { type: "mouseReleased", ...press });
+  }
+
+  async function close() {
+    await command("Target.closeTarget", { targetId });
+    while ((await command("Target.getTargets")).targetInfos.some((it) => it.targetId === targetId)) await sleep(20);
+  }
+
+  await send("Emulation.setDeviceMetricsOverride", { width: 1366, height: 820, deviceScaleFactor: 1, mobile: false });
+  await send("Page.navigate", { url });
+  return { send, run, until, shows, texts, total, pressJar, click, reload, use, close };
+}
+
+// Calls `steps` with a new browser, whose `open` gives a tab once the page shows a jar.
+export async function withBrowser(steps, moreFlags = []) {
   const server = createServer(serve).listen(0, "127.0.0.1");
   await once(server, "listening");
   const profile = await mkdtemp(join(tmpdir(), "mud-"));
 
   // Chromium won't start as root with its sandbox on. It only ever loads this site.
-  const flags = ["--headless", "--remote-debugging-pipe", `--user-data-dir=${profile}`];
+  const flags = ["--headless", "--remote-debugging-pipe", `--user-data-dir=${profile}`, ...moreFlags];
   if (process.getuid?.() === 0) flags.push("--no-sandbox");
   const browser = spawn(process.env.CHROME_PATH || process.env.CHROME || "chromium", flags, {
     stdio: ["ignore", "ignore", "ignore", "pipe", "pipe"],
@@ -47,24 +102,25 @@ export async function withPage(steps) {
 
   const exited = once(browser, "exit");
   const command = connect(browser);
-  async function visit() {
-    const { targetId } = await command("Target.createTarget", { url: "about:blank" });
-    const { sessionId } = await command("Target.attachToTarget", { targetId, flatten: true });
-    const send = (method, params) => command(method, params, sessionId);
-    const run = async (code, ...args) => {
-      const expression = `(${code})(...${JSON.stringify(args)})`;
-      const answer = await send("Runtime.evaluate", { expression, awaitPromise: true, returnByValue: true });
-      if (answer.exceptionDetails) throw Error(answer.result.description);
-      return answer.result.value;
-    };
+  const origin = `http://127.0.0.1:${server.address().port}`;
+  async function open() {
+    const tab = await openTab(command, origin);
+    await tab.shows(".jar canvas");
+    return tab;
+  }
 
-    await send("Emulation.setDeviceMetricsOverride", { width: 1366, height: 820, deviceScaleFactor: 1, mobile: false });
-    await send("Page.navigate", { url: `http://127.0.0.1:${server.address().port}/` });
-    await steps({ send, run });
+  // A tab that shares the site's storage, but doesn't run its page.
+  async function openBlank() {
+    const tab = await openTab(command, `${origin}/blank`);
+    await tab.until(() => location.pathname === "/blank");
+    return tab;
   }
 
   try {
-    await Promise.race([visit(), exited.then(() => { throw Error("Chromium stopped early"); })]);
+    await Promise.race([
+      steps({ open, openBlank, command, origin }),
+      exited.then(() => { throw Error("Chromium stopped early"); }),
+    ]);
   } finally {
     browser.kill();
     await exited;
@@ -72,3 +128,5 @@ export async function withPage(steps) {
     await rm(profile, { recursive: true, force: true, maxRetries: 5 });
   }
 }
+
+export const withPage = (steps, moreFlags) => withBrowser(async ({ open }) => steps(await open()), moreFlags);

@@ -49,7 +49,6 @@ await withPage(async ({ send, run }) => {
   const picture = () => run(() => document.querySelector(".jar canvas").toDataURL());
   const total = () => run(() => document.querySelector(".total").textContent);
 
-  while (!await run(() => document.querySelector(".jar canvas") !== null)) await new Promise((go) => setTimeout(go, 50));
   await click("Pause");
 
   console.log("a stroke ends where the mouse last was with its button held, as one step to undo");

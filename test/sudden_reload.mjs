@@ -3,34 +3,7 @@
 import assert from "node:assert/strict";
 import { withPage } from "./chromium.mjs";
 
-await withPage(async ({ send, run }) => {
-  // A page that's still loading can't answer.
-  async function until(condition) {
-    while (!await run(condition).catch(() => false)) await new Promise((go) => setTimeout(go, 20));
-  }
-
-  const texts = (selector) => run((selector) => [...document.querySelectorAll(selector)].map((it) => it.textContent), selector);
-  const pressJar = (at) => run((at) => document.querySelectorAll(".shelved")[at].click(), at);
-  const click = (label) => run((label) => {
-    [...document.querySelectorAll("button")].find((button) => (button.ariaLabel ?? button.textContent) === label).click();
-  }, label);
-
-  async function reload() {
-    await run(() => { window.isGoing = true; location.reload(); });
-    await until(() => !window.isGoing && document.querySelector(".jar canvas") !== null);
-  }
-
-  // Uses a tool in the middle of the jar.
-  async function use(tool) {
-    await click(tool);
-    const box = await run(() => document.querySelector(".jar canvas").getBoundingClientRect().toJSON());
-    const press = { x: box.x + box.width / 2, y: box.y + box.height / 2, button: "left", clickCount: 1 };
-    await send("Input.dispatchMouseEvent", { type: "mousePressed", ...press });
-    await send("Input.dispatchMouseEvent", { type: "mouseReleased", ...press });
-  }
-
-  const total = async () => Number((await texts(".total"))[0].replace(/\D/g, ""));
-
+await withPage(async ({ send, run, until, texts, total, pressJar, click, reload, use }) => {
   // How many eggs each jar has had. Each must also have all of its photos.
   async function eggs() {
     const counts = [];
@@ -45,7 +18,6 @@ await withPage(async ({ send, run }) => {
     return counts;
   }
 
-  await until(() => document.querySelector(".jar canvas") !== null);
   const firstTotal = await total();
   await click("Fast");
   await until(() => Number(document.querySelector(".day").textContent.slice(4)) > 30);
