@@ -1,6 +1,6 @@
 // Opens the built site in Chromium, for what Stet's page tests can't do.
 import { spawn } from "node:child_process";
-import { once } from "node:events";
+import { EventEmitter, once } from "node:events";
 import { mkdtemp, readFile, rm } from "node:fs/promises";
 import { createServer } from "node:http";
 import { tmpdir } from "node:os";
@@ -9,13 +9,15 @@ import { setTimeout as sleep } from "node:timers/promises";
 
 const types = { ".html": "text/html", ".js": "text/javascript", ".css": "text/css" };
 
-async function serve(request, response) {
+// A request for /stall is left for the test to answer.
+const serve = (stalls) => async (request, response) => {
+  if (request.url === "/stall") return stalls.emit("stall", () => response.end());
   if (request.url === "/blank") return response.writeHead(200, { "content-type": "text/html" }).end();
   const path = request.url === "/" ? "/index.html" : request.url;
   const body = await readFile(join(process.env.SITE, path)).catch(() => null);
   response.writeHead(body ? 200 : 404, { "content-type": types[extname(path)] ?? "text/plain" });
   response.end(body);
-}
+};
 
 // Returns a function that sends one command of the DevTools protocol, and gives its answer.
 function connect(browser) {
@@ -88,7 +90,8 @@ async function openTab(command, url) {
 
 // Calls `steps` with a new browser, whose `open` gives a tab once the page shows a jar.
 export async function withBrowser(steps, moreFlags = []) {
-  const server = createServer(serve).listen(0, "127.0.0.1");
+  const stalls = new EventEmitter();
+  const server = createServer(serve(stalls)).listen(0, "127.0.0.1");
   await once(server, "listening");
   const profile = await mkdtemp(join(tmpdir(), "mud-"));
 
@@ -116,14 +119,18 @@ export async function withBrowser(steps, moreFlags = []) {
     return tab;
   }
 
+  // Waits for a page to ask for /stall, and gives the function that answers it.
+  const nextStall = async () => (await once(stalls, "stall"))[0];
+
   try {
     await Promise.race([
-      steps({ open, openBlank, command, origin }),
+      steps({ open, openBlank, nextStall, command, origin }),
       exited.then(() => { throw Error("Chromium stopped early"); }),
     ]);
   } finally {
     browser.kill();
     await exited;
+    server.closeAllConnections();
     server.close();
     await rm(profile, { recursive: true, force: true, maxRetries: 5 });
   }
