@@ -2,20 +2,17 @@
 //
 // A jar's file is never rewritten. A save writes new files for the jars that have changed, then the
 // manifest, and only then removes the old files. So however it's cut short, the shelf is whole.
+//
+// A browser drops a file that's still being written when its page goes, but it stores text at once.
+// So a page that's going leaves any unsaved changes as text, which is called its parting copy.
 import bytes { Anywhere, Bytes }
 import codec
 import ../rules/packing { Entry, Filed, Manifest, seal, unseal }
 import ../rules/shelving { Shelf }
 import ../rules/specimen { Specimen }
+import ../rules/turns { Turn, Version, owner_of }
 import ./lone_jar
 import ./turn
-
-pub const manifest_key = "shelf"
-const jar_prefix = "shelf.jar."
-
-// A browser drops a file that's still being written when its page goes, but it stores text at once.
-// So a page that's going leaves any unsaved changes as text, which is called its parting copy.
-pub const parting_key = "shelf.parting"
 
 // The files that are known to be stored, and that a manifest may therefore rely on.
 var filed: Filed = Map()
@@ -24,37 +21,42 @@ var filed: Filed = Map()
 pub data Found {
   shelf: Shelf? = none,
   is_paused: Bool = false,
-  stamp: Int = 0,
+  version: Version = Version { turn: turns.oldest, stamp: 0 },
   next_id: Int = 1,
   set_aside: List<Text> = [],
   newly_unread: Int = 0,
 }
 
+// A manifest, with the turn that stored it. It's none if it's lost.
+data Record { turn: Turn = turns.oldest, manifest: Manifest? = none }
+
+fn Record.version(self) -> Version { Version { turn: @turn, stamp: @manifest?.stamp else -1 } }
+
 // It's none if the browser won't say what it has, which then mustn't be saved over.
 pub fn find() -> Found? {
   @filed.clear()
-  on_file = match await Storage.get_file(manifest_key) {
-    :found(file) => await read_sealed<Manifest>(file)
-    :missing => none
-    :failed(_) => return none
-  }
 
-  files = try await Storage.files(jar_prefix)
-  if (newer_parting_copy(on_file?.stamp) else on_file) is some(manifest) {
-    return await open(manifest, files)
-  }
+  // This is read first, so that it can't be newer than the list of the files that it relies on.
+  parting = last_parting_copy()
+  files = try await turn.stored_files()
+  on_file = await last_manifest(files)
+  newest = if parting.version() > on_file.version() { parting } else { on_file }
+  if newest.manifest is some(manifest) { return await open(newest.turn, manifest, files) }
 
-  if files.is_empty() { return await lone_jar.find() }
+  keys = files
+    .map(((key, _)) => key)
+    .filter(key => owner_of(key) is some(owner) and key.starts_with(owner.jar_prefix()))
+  if keys.is_empty() { return await lone_jar.find() }
 
   // The manifest is lost, so each jar comes back from its newest file. The time is later than any
   // stamp or id that they may have.
   now = Clock.now().ms()
-  keys = files.map(((key, _)) => key).reversed()
-  found = await open(Manifest { stamp: now, next_id: now, set_aside: keys }, files)
+  stand_in = Manifest { stamp: now, next_id: now, set_aside: keys.reversed() }
+  found = await open(newest.turn, stand_in, files)
   Found { ..found, newly_unread: found.set_aside.size }
 }
 
-fn open(manifest: Manifest, files: List<(Text, File)>) -> Found {
+fn open(owner: Turn, manifest: Manifest, files: List<(Text, File)>) -> Found {
   for (key, file) in files {
     if manifest.files().has(key) and await read_sealed<Specimen>(file) is some(specimen) {
       @filed[key] = specimen
@@ -62,25 +64,70 @@ fn open(manifest: Manifest, files: List<(Text, File)>) -> Found {
   }
 
   packing.Unpacked { shelf, set_aside, newly_unread } = packing.unpack(manifest, @filed)
+
+  // A tab that still runs an older page may remove the files that it knows of, so they're replaced.
+  @filed.retain((key, _) => owner_of(key) != turns.oldest)
   Manifest { is_paused, stamp, next_id, .. } = manifest
-  Found { shelf, is_paused, stamp, next_id, set_aside, newly_unread }
+  Found {
+    shelf,
+    is_paused,
+    version: Version { turn: owner, stamp },
+    next_id,
+    set_aside,
+    newly_unread,
+  }
 }
 
 fn read_sealed<T: Bytes<Anywhere> + Owned>(file: File) -> T? {
   unseal<T>(try await Files.read_bytes(file))
 }
 
-// The parting copy, if there's one that can be read and the files don't have all that it has.
-fn newer_parting_copy(filed_stamp: Int?) -> Manifest? {
-  parting = try unseal<Manifest>(try codec.from_base64(try Storage.get(:local, parting_key)))
-  if filed_stamp is some(stamp) and stamp >= parting.stamp { return none }
-  parting
+fn last_manifest(files: List<(Text, File)>) -> Record {
+  for (key, file) in reverse files {
+    if owner_of(key) is some(owner) and key == owner.manifest_key() {
+      return Record { turn: owner, manifest: await read_sealed<Manifest>(file) }
+    }
+  }
+
+  Record {}
+}
+
+// The turns that have left a parting copy, with the earliest first.
+fn parted_turns() -> List<Turn> {
+  Storage.keys(:local)
+    .filter_map(key => if owner_of(key) is some(owner) and key == owner.parting_key() {
+      owner
+    } else {
+      none
+    })
+}
+
+// A copy that can't be read is passed over.
+fn last_parting_copy() -> Record {
+  for owner in reverse parted_turns() {
+    if parting_copy_of(owner) is some(manifest) { return Record { turn: owner, manifest } }
+  }
+
+  Record {}
+}
+
+fn parting_copy_of(owner: Turn) -> Manifest? {
+  unseal<Manifest>(try codec.from_base64(try Storage.get(:local, owner.parting_key())))
+}
+
+fn remove_earlier_parting_copies() {
+  for owner in parted_turns() {
+    if owner < turn.current { _ = Storage.set(:local, owner.parting_key(), none) }
+  }
 }
 
 pub fn pack(shelf: Shelf, stamp: Int) -> Manifest { packing.pack(shelf, @filed, stamp) }
 
 pub fn leave_parting_copy(manifest: Manifest) -> Bool {
-  turn.is_ours() and Storage.set(:local, parting_key, codec.base64(seal(manifest)))
+  is_left = not turn.is_cut_short()
+    and Storage.set(:local, turn.current.parting_key(), codec.base64(seal(manifest)))
+  if is_left { remove_earlier_parting_copies() }
+  is_left
 }
 
 // Stores a manifest, with a new file in place of each update. Returns false if it couldn't.
@@ -92,7 +139,8 @@ pub fn store(take manifest: Manifest) -> Bool {
       else panic("a jar that has just been packed can be unpacked")
 
     // A jar's keys sort by age, and no two tries share one.
-    key = "{jar_prefix}{specimen.id}.{manifest.stamp.zero_pad(16)}.{Random.below(1_000_000_000)}"
+    key = turn.current.jar_prefix()
+      + "{specimen.id}.{manifest.stamp.zero_pad(16)}.{Random.below(1_000_000_000)}"
     fresh[key] = specimen
     entry = Entry { file: key, update: none }
   }
@@ -108,7 +156,11 @@ pub fn store(take manifest: Manifest) -> Bool {
   for key, specimen in fresh { @filed[key] = specimen }
 
   // A later parting copy may still rely on the old files.
-  if turn.is_ours() and newer_parting_copy(manifest.stamp) is none { await keep_only(needed) }
+  if parting_copy_of(turn.current) is some(parting) and parting.stamp > manifest.stamp {
+    return true
+  }
+
+  await keep_only(needed + [turn.current.manifest_key()])
   true
 }
 
@@ -117,19 +169,20 @@ fn write_all(fresh: Filed, manifest: Manifest) -> Bool {
     if not await write(key, seal(specimen)) { return false }
   }
 
-  await write(manifest_key, seal(manifest))
+  await write(turn.current.manifest_key(), seal(manifest))
 }
 
 fn write(key: Text, contents: List<u8>) -> Bool {
-  turn.is_ours()
+  not turn.is_cut_short()
     and await Storage.set_file(key, Files.from_bytes(key, "application/octet-stream", contents))
 }
 
 fn keep_only(needed: List<Text>) {
-  _ = Storage.set(:local, parting_key, none)
+  remove_earlier_parting_copies()
+  _ = Storage.set(:local, turn.current.parting_key(), none)
   await lone_jar.clear_away()
-  files = await Storage.files(jar_prefix) else return
-  for (key, _) in files {
-    if turn.is_ours() and not needed.has(key) { _ = await Storage.set_file(key, none) }
+  files = await turn.stored_files() else return
+  for key in turn.current.leftovers(files.map(((key, _)) => key), needed) {
+    _ = await Storage.set_file(key, none)
   }
 }

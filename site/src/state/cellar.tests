@@ -1,4 +1,4 @@
-import test_tabs { BrowserTab, css, open_tab, wait }
+import test_tabs { BrowserTab, becomes_true, css, open_tab, wait }
 import ../page_helpers { click_patch, jar_names, on_bench, press_jar }
 import ../picture/album { Album }
 import ../picture/photo
@@ -8,23 +8,29 @@ import ../rules/jar { Jar, after_eggs }
 import ../rules/packing { shelf_of, with_full_album }
 import ../rules/recipe { usual_recipe }
 import ../views/rename { rename_to }
-import ./saving { come_to, filed_shelf, manifest_in, open_with_nothing_stored, reload }
+import ./saving {
+  come_to, filed_shelf, manifest_in, manifest_key, next_turn, open_with_nothing_stored, reload,
+  turn_in,
+}
 
 with test_tabs
+
+// The turn that stored the shelves that these tests begin with.
+const earlier = Turn { time: 1, luck: 1 }
 
 // Opens the page, paused, once this shelf is in its files.
 pub fn open_with_shelf(shelf: Shelf) -> BrowserTab {
   tab = open_with_nothing_stored()
-  store_shelf(tab, shelf, 1)
+  store_shelf(tab, shelf, earlier)
   reload(tab)
   wait(5s)
   tab
 }
 
-fn store_shelf(tab: BrowserTab, shelf: Shelf, stamp: Int) {
-  files: Filed = Map.of(shelf.jars, specimen => ("{jar_prefix}{specimen.id}.0", specimen))
+fn store_shelf(tab: BrowserTab, shelf: Shelf, owner: Turn) {
+  files: Filed = Map.of(shelf.jars, specimen => ("{owner.jar_prefix()}{specimen.id}.0", specimen))
   for key, specimen in files { tab.store_file(key, seal(specimen)) }
-  tab.store_file(manifest_key, seal(packing.pack(shelf, files, stamp)))
+  tab.store_file(owner.manifest_key(), seal(packing.pack(shelf, files, 1)))
 }
 
 // The second is on the bench.
@@ -58,8 +64,10 @@ test "a jar from before the shelf opens as Jar 1 with nothing lost, from a file 
     tab.store(:local, "jar.parting", codec.base64(saved))
   }
 
-  for _ in 0..2 {
+  // The first visit files it at once. The second has no need to, until its first save.
+  for pause in [0s, 5s] {
     reload(tab)
+    wait(pause)
     expect tab.texts(css(".day")) == ["Day 74"] and tab.value("Letter") == "r"
     expect tab.is_visible("The jar has too much sulfur. Bury a nail.")
     expect filed_shelf(tab)?.jars == [only]
@@ -69,13 +77,40 @@ test "a jar from before the shelf opens as Jar 1 with nothing lost, from a file 
   }
 }
 
+test "a shelf from before turns had their own keys opens whole, and moves to new ones" {
+  set_time_limit(2m)
+  var shelf = three_jars()
+  tab = open_with_nothing_stored()
+  files: Filed = Map.of(shelf.jars, specimen => ("shelf.jar.{specimen.id}.0", specimen))
+  for key, specimen in files { tab.store_file(key, seal(specimen)) }
+  tab.store_file("shelf.jar.0.0", "mud".bytes)
+  set_aside = [Text("shelf.jar.0.0")]
+  tab.store_file("shelf", seal(Manifest { ..packing.pack(shelf, files, 1), set_aside }))
+  if each(false, true) {
+    expect shelf.bury(:egg, patch_at(20, 50)) and shelf.copy_jar()
+    parting = Manifest { ..packing.pack(shelf, files, 2), set_aside }
+    tab.store(:local, "shelf.parting", codec.base64(seal(parting)))
+  }
+
+  reload(tab)
+  expect filed_shelf(tab) == shelf and tab.count(css(".toast")) == 0
+  expect files.keys().all(key => tab.stored_file(key) is none) and tab.stored_file("shelf") is none
+  expect tab.stored(:local, "shelf.parting") is none and tab.stored_file(set_aside[0]) is not none
+
+  // A tab that still runs the older page goes on saving there.
+  store_shelf(tab, Shelf(5), turns.oldest)
+  reload(tab)
+  wait(5s)
+  expect filed_shelf(tab) == shelf
+}
+
 const one_unread = "A jar couldn't be read, so it has been set aside."
 
 type Damage = replaced | cut_short | one_byte | removed
 
 test "a damaged jar is set aside with a message, and the first of the others takes the bench" {
   set_time_limit(2m)
-  (shelf, key) = (three_jars(), "{jar_prefix}2.0")
+  (shelf, key) = (three_jars(), "{earlier.jar_prefix()}2.0")
   tab = open_with_shelf(shelf)
   var contents = seal(shelf.jars[1])
   contents[contents.size / 2] ^= 1
@@ -107,12 +142,12 @@ test "if no jar can be read, there's a new one, and the old ones can still come 
   set_time_limit(2m)
   shelf = three_jars()
   tab = open_with_shelf(shelf)
-  for id in 1..=3 { tab.store_file("{jar_prefix}{id}.0", "mud".bytes) }
-  if each(false, true) { tab.store_file(manifest_key, "mud".bytes) }
+  for id in 1..=3 { tab.store_file("{earlier.jar_prefix()}{id}.0", "mud".bytes) }
+  if each(false, true) { tab.store_file(manifest_key(tab), "mud".bytes) }
   reload(tab)
   expect tab.is_visible("Your saved jars couldn't be read, so here is a new one.")
   tab.click("Pause")
-  tab.store_file("{jar_prefix}1.0", seal(shelf.jars[0]))
+  tab.store_file("{earlier.jar_prefix()}1.0", seal(shelf.jars[0]))
   reload(tab)
   wait(5s)
   expect filed_shelf(tab) is some(saved) and saved.jars.size == 2 and saved.jars[0] == shelf.jars[0]
@@ -121,8 +156,8 @@ test "if no jar can be read, there's a new one, and the old ones can still come 
 test "a damaged manifest or parting copy loses no jar" {
   set_time_limit(2m)
   tab = open_with_shelf(three_jars())
-  tab.store(:local, parting_key, "mud")
-  if each(false, true) { tab.store_file(manifest_key, "mud".bytes) }
+  tab.store(:local, turn_in(tab).parting_key(), "mud")
+  if each(false, true) { tab.store_file(manifest_key(tab), "mud".bytes) }
   reload(tab)
   wait(5s)
   expect filed_shelf(tab)?.jars == three_jars().jars and not tab.is_visible(one_unread)
@@ -134,14 +169,14 @@ test "a save writes only the jar that changed, and clears away what's no longer 
   before = manifest_in(tab).files()
 
   // A save that was cut short leaves a file that no manifest lists.
-  stray = "{jar_prefix}4.0"
+  stray = "{earlier.jar_prefix()}4.0"
   tab.store_file(stray, seal(Specimen(4, "Stray", 4, usual_recipe)))
   tab.click("Wrap all")
   reload(tab)
   after = manifest_in(tab).files()
   expect after == [before[0], after[1], before[2]] and tab.is_disabled("Wrap all")
   expect tab.stored_file(before[1]) is none and tab.stored_file(stray) is none
-  expect tab.stored(:local, parting_key) is none
+  expect tab.stored_keys(:local) == [turn_in(tab).mark_key()]
 }
 
 test "of the manifest and the parting copy, the later is put up" {
@@ -149,7 +184,7 @@ test "of the manifest and the parting copy, the later is put up" {
   tab = open_with_shelf(three_jars())
   (lead, jars) = each((-1, 3), (1, 1))
   parting = packing.pack(Shelf(5), Map(), manifest_in(tab).stamp + lead)
-  tab.store(:local, parting_key, codec.base64(seal(parting)))
+  tab.store(:local, turn_in(tab).parting_key(), codec.base64(seal(parting)))
   reload(tab)
   wait(5s)
   expect manifest_in(tab).entries.size == jars
@@ -158,23 +193,42 @@ test "of the manifest and the parting copy, the later is put up" {
 test "a tab that slept through losing the shelf doesn't drop the jars that were made meanwhile" {
   set_time_limit(2m)
   tab = open_with_shelf(Shelf(1))
-  store_shelf(tab, three_jars(), manifest_in(tab).stamp + 1)
-  tab.store(:local, turn.turn_key, "another", is_heard: false)
-  tab.click("Wrap all")
-  tab.store(:local, turn.turn_key, none)
+  later = next_turn(tab)
+
+  // Its last changes have far larger stamps than the later turn's.
+  for button in ["Wrap all", "Peel all", "Wrap all"] { tab.click(button) }
+  store_shelf(tab, three_jars(), later)
+  expect becomes_true(1s, () => tab.is_visible("Tend it here"))
   come_to(tab)
   wait(5s)
   expect filed_shelf(tab) == three_jars()
 }
 
+test "whatever an earlier turn stores, and however late, a later turn's shelf is put up" {
+  set_time_limit(2m)
+  tab = open_with_shelf(three_jars())
+  stale = Manifest { ..packing.pack(Shelf(5), Map(), manifest_in(tab).stamp + 1000), next_id: 9 }
+  tab.store_file(earlier.manifest_key(), seal(stale))
+  tab.store(:local, earlier.parting_key(), codec.base64(seal(stale)))
+  if each(false, true) { tab.store_file(manifest_key(tab), "mud".bytes) }
+  expect not tab.is_visible("Tend it here")
+  reload(tab)
+  wait(5s)
+  expect filed_shelf(tab)?.jars == three_jars().jars
+  expect tab.stored_file(earlier.manifest_key()) is none
+    and tab.stored(:local, earlier.parting_key()) is none
+}
+
 // Reloads as a browser does when it drops every file that the page began to write as it went.
 fn reload_without_new_files(tab: BrowserTab) {
-  keys = manifest_in(tab).files() + [Text(manifest_key)]
+  keys = manifest_in(tab).files() + [manifest_key(tab)]
   files = keys.map(key => tab.stored_file(key)?.body)
 
   // A tab that's asked for the shelf leaves a parting copy, and writes nothing else.
-  tab.store(:local, turn.request_key, tab.stored(:local, turn.turn_key))
+  mark = next_turn(tab).mark_key()
+  tab.store(:local, mark, "")
   expect tab.is_visible("Tend it here") and keys.map(key => tab.stored_file(key)?.body) == files
+  tab.store(:local, mark, none)
   reload(tab)
 }
 

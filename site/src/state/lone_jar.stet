@@ -8,6 +8,7 @@ import ../rules/letters { Letter }
 import ../rules/recipe { usual_recipe }
 import ../rules/shelving { Shelf }
 import ../rules/specimen { Specimen }
+import ../rules/turns { Version }
 import ./cellar { Found }
 
 pub const storage_key = "jar"
@@ -42,7 +43,11 @@ fn newest(filed: Saved?) -> Found? {
   Saved { jar, album, is_paused, project, letter, stamp } =
     try (newer_parting_copy(filed?.stamp) else filed)
   only = Specimen { id: 1, name: "Jar 1", recipe: usual_recipe, jar, album, project, letter }
-  Found { shelf: Shelf.holding([only], 1, 2), is_paused, stamp }
+  Found {
+    shelf: Shelf.holding([only], 1, 2),
+    is_paused,
+    version: Version { turn: turns.oldest, stamp },
+  }
 }
 
 // The parting copy, if there's one that can be read and the file doesn't have all that it has.

@@ -2,6 +2,7 @@
 import widgets/toasts
 import ../rules/packing { Manifest }
 import ../rules/shelving { Shelf }
+import ../rules/turns { Version }
 import ./cellar { Found }
 import ./hands
 import ./lapse
@@ -20,14 +21,21 @@ pub live is_ready = @whereabouts == :here
 
 pub live is_failing = @is_ready and (not @is_allowed or @has_save_failed)
 
-// This is false if storage may hold a shelf that couldn't be read, which mustn't be saved over.
-var is_allowed = false
+// Storage may hold a shelf that couldn't be read, which mustn't be saved over. Or it may have no
+// room even to mark this tab's turn.
+type Access = unreadable | no_room | granted
+
+var access = Access.unreadable
+live is_allowed = @access == :granted
+
 var has_changes = false
 var has_save_failed = false
 
-// The stamps of the latest change, and of the latest that's known to be stored in either way.
-var stamp = 0
-var stored_stamp = 0
+// The version of the latest change, or none until storage has been read.
+var version: Version? = none
+
+// The latest version that's known to be stored in either way.
+var stored_version: Version? = none
 
 // The files of the jars that couldn't be read, which are kept in case they can be.
 var set_aside: List<Text> = []
@@ -41,12 +49,26 @@ task take_turns {
     await restore()
     @whereabouts = :here
 
-    await race(() => await turn.wait_until_wanted(), () => await Window.wait_for(["pagehide"]))
+    await race(
+      () => await turn.wait_until_wanted(),
+      () => await Window.wait_for(["pagehide"]),
+      () => await wait_for_room(),
+    )
     @whereabouts = :in_another_tab
     lapse.close()
     hands.let_go()
     if @is_allowed and not leave_parting_copy() { await save() }
     turn.end()
+  }
+}
+
+// Begins to save if a full disk comes to have room. It never returns.
+fn wait_for_room() {
+  loop {
+    await until @access == :no_room
+    await sleep(save_delay)
+    await turn.mark()
+    if turn.is_marked_on_file { await restore() }
   }
 }
 
@@ -63,22 +85,32 @@ task ask_on_return {
 }
 
 fn restore() {
-  @is_allowed = false
+  @access = :unreadable
   found = await cellar.find() else return
-  @is_allowed = true
 
-  // This tab may have a later shelf from its last turn, which the browser wouldn't store.
-  if found.stamp < @stamp { return }
+  // Unless the stored shelf is later, this tab's own may have changes that couldn't be stored.
+  if @version.map(own => found.version > own) else true { put_up(found) }
+  if not turn.is_marked_on_file {
+    @access = :no_room
+    return
+  }
+
+  // The files catch up now, or the parting copy could grow from one short visit to the next.
+  if found.shelf is not none and snapshot().entries.any(entry => entry.update is not none) {
+    await save()
+  }
+
+  @access = :granted
+}
+
+fn put_up(found: Found) {
   if found.newly_unread > 0 {
     toasts.show(news_of_unread(found), kind: :warning, duration: 0s)
   }
 
-  (@stamp, @set_aside) = (found.stamp, found.set_aside)
+  (@version, @set_aside) = (found.version, found.set_aside)
   if found.shelf is some(saved) {
     shelf.put_up(saved, found.is_paused)
-
-    // The files catch up now, or the parting copy could grow from one short visit to the next.
-    if snapshot().entries.any(entry => entry.update is not none) { await save() }
   } else if found.newly_unread > 0 {
     shelf.put_up(Shelf(shelf.fresh_seed(), first_id: found.next_id), false)
   }
@@ -98,13 +130,11 @@ task notice_changes {
   run while @is_ready and @is_allowed
   restart on shelf.revision, shelf.is_paused
 
-  // A tab that slept through losing its turn mustn't outrank the one that has the shelf.
-  if not turn.is_ours() { return }
-
-  // The time puts two tabs' changes in order. A stamp rises even if the clock is set back.
-  @stamp = max(Clock.now().ms(), @stamp + 1)
+  @version = Version { turn: turn.current, stamp: stamp() + 1 }
   @has_changes = true
 }
+
+fn stamp() -> Int { @version?.stamp else 0 }
 
 task save_changes {
   run while @is_ready and @is_allowed
@@ -136,9 +166,9 @@ task part_when_hidden {
 
 // Returns false if there are still changes that aren't stored.
 fn leave_parting_copy() -> Bool {
-  if @stored_stamp == @stamp { return true }
+  if @stored_version == @version { return true }
   is_left = cellar.leave_parting_copy(snapshot())
-  if is_left { @stored_stamp = @stamp }
+  if is_left { @stored_version = @version }
   is_left
 }
 
@@ -146,12 +176,16 @@ fn leave_parting_copy() -> Bool {
 fn page_may_go() { await Window.wait_for(["visibilitychange"]) }
 
 fn snapshot() -> Manifest {
-  Manifest { ..cellar.pack(shelf.whole, @stamp), is_paused: shelf.is_paused, set_aside: @set_aside }
+  Manifest {
+    ..cellar.pack(shelf.whole, stamp()),
+    is_paused: shelf.is_paused,
+    set_aside: @set_aside,
+  }
 }
 
 fn save() {
-  filed_stamp = copy @stamp
+  filed_version = copy @version
   is_stored = await cellar.store(snapshot())
-  @has_save_failed = not is_stored and turn.is_ours()
-  if is_stored { @stored_stamp = max(@stored_stamp, filed_stamp) }
+  @has_save_failed = not is_stored and not turn.is_cut_short()
+  if is_stored and filed_version == @version { @stored_version = filed_version }
 }

@@ -10,7 +10,7 @@ import ../rules/light { Lamp }
 import ../rules/packing { unseal }
 import ../rules/specimen { Specimen }
 import ../rules/survey
-import ./cellar { manifest_key }
+import ../rules/turns { Turn }
 import ./lone_jar { Saved, parting_key, storage_key }
 
 with test_tabs
@@ -236,7 +236,7 @@ test "a tab that has given up the jar says so, and comes back with none of its o
 
 test "a tab that never answers holds up the next for only a second" {
   tab = open_blank_tab()
-  tab.store(:local, turn.turn_key, "crashed")
+  tab.store(:local, each(Turn { time: 1, luck: 1 }.mark_key(), Text(turn.old_turn_key)), "crashed")
   tab.visit("/")
   wait(1s)
   wait_until_ready(tab)
@@ -245,15 +245,28 @@ test "a tab that never answers holds up the next for only a second" {
 test "a tab that slept through losing the jar stores nothing more" {
   tab = open_with_jar(Jar(1))
   wait(5s)
-  filed = tab.stored_file(manifest_key)
+  (own, later) = (turn_in(tab), next_turn(tab))
+  filed = tab.stored_file(own.manifest_key())
   tab.click("Wrap all")
-  tab.store(:local, turn.turn_key, "another", is_heard: false)
+  tab.store(:local, later.mark_key(), "", is_heard: false)
+  tab.store(:local, own.mark_key(), none, is_heard: false)
   wait(5s)
   tab.hide()
   wait(1s)
   tab.show()
-  expect tab.stored_file(manifest_key) == filed and tab.stored(:local, cellar.parting_key) is none
-  expect tab.is_visible("Tend it here") and tab.stored(:local, turn.turn_key) == "another"
+  expect filed is not none and tab.stored_file(own.manifest_key()) == filed
+  expect tab.is_visible("Tend it here") and tab.stored_keys(:local) == [later.mark_key()]
+}
+
+test "a tab that runs the page from before turns had marks is asked for the shelf" {
+  tab = open_blank_tab()
+  tab.store(:local, turn.old_turn_key, "its turn")
+  tab.visit("/")
+  wait(500ms)
+  expect tab.stored(:local, turn.old_request_key) == "its turn"
+  expect not tab.is_visible(css(".jar canvas"))
+  tab.store(:local, turn.old_turn_key, none)
+  expect becomes_true(100ms, () => tab.is_visible(css(".jar canvas")))
 }
 
 test "changes that can't be stored are still there when the jar comes back" {
@@ -262,17 +275,18 @@ test "changes that can't be stored are still there when the jar comes back" {
   wait(5s)
   tab.set_storage_full(true)
   tab.click("Wrap all")
-  tab.store(:local, turn.turn_key, none)
+  tab.store(:local, turn_in(tab).mark_key(), none)
+  expect becomes_true(1s, () => tab.is_visible("Tend it here"))
   come_to(tab)
   expect tab.is_disabled("Wrap all") and tab.is_disabled("Undo")
 }
 
 test "hiding the tab saves at once" {
   tab = open_paused()
-  expect tab.stored_file(manifest_key) is none
+  expect tab.stored_file(manifest_key(tab)) is none
   tab.hide()
   wait(500ms)
-  expect tab.stored_file(manifest_key) is not none
+  expect tab.stored_file(manifest_key(tab)) is not none
 }
 
 pub fn reload(tab: BrowserTab) {
@@ -292,12 +306,21 @@ pub fn jar_in(tab: BrowserTab) -> Jar {
   (filed_shelf(tab) else panic("nothing is saved")).on_bench().jar
 }
 
+// The turn of the tab that has the shelf.
+pub fn turn_in(tab: BrowserTab) -> Turn { turns.latest(tab.stored_keys(:local)) }
+
+pub fn manifest_key(tab: BrowserTab) -> Text { turn_in(tab).manifest_key() }
+
+// The turn that would begin if another tab were opened now.
+pub fn next_turn(tab: BrowserTab) -> Turn { Turn { time: turn_in(tab).time + 1, luck: 0 } }
+
 pub fn manifest_in(tab: BrowserTab) -> Manifest {
-  unseal<Manifest>(tab.stored_file(manifest_key)?.body else []) else panic("there's no manifest")
+  unseal<Manifest>(tab.stored_file(manifest_key(tab))?.body else [])
+    else panic("there's no manifest")
 }
 
 pub fn filed_shelf(tab: BrowserTab) -> Shelf? {
-  manifest = try unseal<Manifest>((try tab.stored_file(manifest_key)).body)
+  manifest = try unseal<Manifest>((try tab.stored_file(manifest_key(tab))).body)
   var filed: packing.Filed = Map()
   for key in manifest.files() {
     if unseal<Specimen>(tab.stored_file(key)?.body else []) is some(specimen) {
@@ -312,7 +335,7 @@ pub fn filed_shelf(tab: BrowserTab) -> Shelf? {
 pub fn open_with_nothing_stored() -> BrowserTab {
   tab = open_paused()
   wait(5s)
-  for key in manifest_in(tab).files() + [Text(manifest_key)] { tab.store_file(key, none) }
+  for key in manifest_in(tab).files() + [manifest_key(tab)] { tab.store_file(key, none) }
   tab
 }
 
@@ -355,9 +378,10 @@ test "a jar that stood in for one that couldn't be read gives way once it can be
   reload(tab)
   tab.set_storage_full(false)
   tab.store_file(storage_key, bytes.encode(saved_with(after_days(Jar(1), 2))))
-  tab.store(:local, turn.turn_key, "another")
+  another = Turn { time: (Clock.now() + 100_000h).ms(), luck: 0 }
+  tab.store(:local, another.mark_key(), "")
   expect becomes_true(1s, () => tab.is_visible("Tend it here"))
-  tab.store(:local, turn.turn_key, none)
+  tab.store(:local, another.mark_key(), none)
   come_to(tab)
   expect tab.texts(css(".day")) == ["Day 2"] and not tab.is_visible(not_saving)
 }
@@ -385,6 +409,39 @@ test "whatever was stored and whenever the disk fills, a change is saved or a wa
     expect tab.is_visible(not_saving) == not is_saved
     tab.click("Back to the jar")
   }
+}
+
+test "a tab that opens on a full disk warns at once, and saves its changes once there's room" {
+  set_time_limit(2m)
+  tab = open_with_jar(Jar(1))
+  wait(5s)
+  tab.set_storage_full(true)
+  reload(tab)
+  expect tab.is_visible(not_saving)
+  tab.click("Wrap all")
+  wait(5s)
+  tab.set_storage_full(false)
+  wait(5s)
+  expect not tab.is_visible(not_saving)
+  reload(tab)
+  expect tab.is_disabled("Wrap all")
+}
+
+test "a tab that opened on a full disk doesn't put back what an earlier one has saved since" {
+  set_time_limit(2m)
+  first = open_with_jar(Jar(1))
+  wait(5s)
+  second = open_blank_tab()
+  second.set_storage_full(true)
+  second.visit("/")
+  wait_until_ready(second)
+  second.click("All lamps: Red")
+  second.set_storage_full(false)
+  first.click("Copy jar")
+  wait(10s)
+  expect first.is_visible("Tend it here") and not second.is_visible(not_saving)
+  reload(second)
+  expect second.texts(css(".jar-name")) == ["Jar 1", "Jar 2"]
 }
 
 test "a hungry jar asks for paper until it has some" {

@@ -1,43 +1,93 @@
 // There's one saved shelf, so a browser's tabs take turns with it. The latest to ask gets it.
+//
+// A turn is marked in two places. The mark among the files is the one that keeps the shelf safe.
+// The one in localStorage can be removed even as a page goes, so it tells the next tab when to stop
+// waiting. That storage may be full, though, and a tab that has stalled sees it as it used to be.
+import storage
+import ../rules/turns { Turn }
 
-// The name of the turn that's going on, if there is one.
-pub const turn_key = "jar.turn"
-
-// The name of a turn that another tab is waiting for.
-pub const request_key = "jar.request"
-
-// A tab that has crashed or been frozen never answers.
+// A tab that has crashed or stalled never answers.
 const patience = 1s
 
-// This is none if the browser refuses to store it, and then tabs can't keep out of each other's
-// way.
-var name: Text? = none
+// A tab that still runs the page from before turns had marks is asked for the shelf by these.
+pub const old_turn_key = "jar.turn"
+pub const old_request_key = "jar.request"
 
-// Waits for any other tab to end its turn, and begins this one's.
+// This tab's turn, or its last one.
+pub var current = turns.oldest
+
+// Until it's marked among the files, an earlier turn may clear away those that this one reads.
+pub var is_marked_on_file = false
+var is_marked_locally = false
+
+// The latest turn that's been seen among the files.
+var latest = turns.oldest
+
+var outside_changes = 0
+live other_tabs = storage.watch(turns.prefix, on.outside_change: @outside_changes += 1)
+
+pub fn stored_files() -> List<(Text, File)>? {
+  files = try await Storage.files(turns.prefix)
+  @latest = turns.latest(files.map(((key, _)) => key))
+  files
+}
+
+// Begins this tab's turn, and waits for any other tab to end its own.
 pub fn begin() {
-  if Storage.get(:local, turn_key) is some(other) {
-    _ = Storage.set(:local, request_key, other)
-    await race(() => await sleep(patience), () => await wait_until_free())
+  asked_at = Clock.now().ms()
+  _ = await stored_files()
+  last = max(max(@current, @latest), turns.latest(Storage.keys(:local)))
+  @current = Turn.after(last, asked_at, Clock.now().ms(), Random.below(1_000_000_000))
+  await mark()
+}
+
+// The marks ask any other tab to stop.
+pub fn mark() {
+  if Storage.get(:local, old_turn_key) is some(other) {
+    _ = Storage.set(:local, old_request_key, other)
   }
 
-  _ = Storage.set(:local, turn_key, "{Clock.now().ms()}-{Random.below(1_000_000_000)}")
-  @name = Storage.get(:local, turn_key)
+  @is_marked_locally = Storage.set(:local, @current.mark_key(), "")
+  @is_marked_on_file =
+    await Storage.set_file(@current.mark_key(), Files.from_bytes("mark", "text/plain", []))
+  if not @is_marked_on_file and not @is_marked_locally { return }
+  await race(() => await sleep(patience), () => await wait_until_free())
+  for key in earlier_marks() { _ = Storage.set(:local, key, none) }
 }
 
+// If localStorage is full, there's no telling whether another tab has the shelf.
 fn wait_until_free() {
-  while Storage.get(:local, turn_key) is not none { await Window.wait_for(["storage"]) }
+  while not @is_marked_locally or not earlier_marks().is_empty() {
+    await Window.wait_for(["storage"])
+  }
 }
 
-pub fn is_ours() -> Bool { Storage.get(:local, turn_key) == @name }
+fn earlier_marks() -> List<Text> {
+  Storage.keys(:local).filter(
+    key => key == old_turn_key
+      or (turns.owner_of(key) is some(owner) and owner < @current and key == owner.mark_key())
+  )
+}
+
+// Whether another tab has stopped waiting for this one, or the site's data has been cleared. The
+// answer may be out of date, so it can't be what keeps another tab's shelf safe.
+pub fn is_cut_short() -> Bool {
+  @is_marked_locally and Storage.get(:local, @current.mark_key()) is none
+}
 
 // Waits until another tab asks for the shelf, or has taken it without an answer. A frozen tab
 // misses that, so it looks again when it's shown.
 pub fn wait_until_wanted() {
-  while is_ours() and (@name is none or Storage.get(:local, request_key) != @name) {
-    await Window.wait_for(["storage", "visibilitychange"])
+  loop {
+    heard = copy @outside_changes
+    if is_cut_short() or turns.latest(Storage.keys(:local)) > @current { return }
+    _ = await stored_files()
+    await race(
+      () => await until @outside_changes != heard or @latest > @current,
+      () => await Window.wait_for(["visibilitychange"]),
+    )
+    if @latest > @current { return }
   }
 }
 
-pub fn end() {
-  if is_ours() { _ = Storage.set(:local, turn_key, none) }
-}
+pub fn end() { _ = Storage.set(:local, @current.mark_key(), none) }
