@@ -76,3 +76,87 @@ test "a double-click on Tend it here brings the jar back just as it was" {
     expect tab.count(css(".toast")) == 0 and jar_in(tab) == Jar(1)
   }
 }
+
+// The screens are a laptop and a phone, and a tool is in hand that leaves its mark at any press.
+fn open_armed(width: Int, tool: Str) -> BrowserTab {
+  tab = open_with_jar(Jar(1))
+  tab.resize(width, 820)
+  for button in ["Copy jar", tool] { tab.click(button) }
+  tab
+}
+
+fn expect_untouched(tab: BrowserTab) {
+  jar = jar_in(tab)
+  expect jar.sediment == Jar(jar.seed).sediment and jar.lighting.foil == Jar(1).lighting.foil
+  expect tab.count(css(".toast")) == 0
+}
+
+test "no button in any dialog passes a double-click or a double-tap on to the jar" {
+  set_time_limit(5m)
+  (width, hand, tool) = each(
+    (1366, Hand.mouse, "Egg yolk"),
+    (1366, Hand.finger, "Wrap"),
+    (390, Hand.finger, "Egg yolk"),
+  )
+  tab = open_armed(width, tool)
+  var times_over_jar = 0
+  for opener in ["How it works", "Rename", "Tip out", "New jar"] {
+    tab.click(opener)
+    labels = tab.texts(css("dialog button"))
+    tab.press("escape")
+    for label in labels {
+      // A new jar would begin to age, if it had any frames.
+      if label == "Fill a new jar" { tab.set_frame_rate(1) }
+      tab.click(opener)
+      tab.focus(css("dialog button", text: label))
+      if press_twice(tab, css("dialog button", text: label), 500ms, hand) { times_over_jar += 1 }
+      if tab.is_visible("Pause") { tab.click("Pause") }
+      expect_untouched(tab)
+    }
+  }
+
+  expect times_over_jar >= 5
+}
+
+test "a run of presses uses the tool just if it began on the jar, even if it strays or goes on" {
+  set_time_limit(2m)
+  tab = open_armed(390, "Egg yolk")
+  before = total(tab)
+  tab.focus("Lamp 3: Daylight")
+  lamp = tab.bounding_box("Lamp 3: Daylight")
+  (x, y) = (lamp.x + lamp.width + 20.0, lamp.y + lamp.height / 2.0)
+  hand = each(Hand.all)
+
+  // The first press is a slow one.
+  tab.point_at("Lamp 3: Daylight", lamp.width - 5.0, lamp.height / 2.0)
+  tab.pointer_down()
+  wait(400ms)
+  tab.pointer_up()
+  for _ in 0..3 {
+    wait(500ms)
+    expect press_jar_at(tab, x, y, hand) and total(tab) == before
+  }
+
+  wait(1s)
+  for eggs in 1..=3 {
+    expect press_jar_at(tab, x, y, hand) and total(tab) == before + eggs * 420_000
+  }
+
+  // A press that's far from the button is no part of a double-click.
+  tab.click("Lamp 3: Amber")
+  expect press_jar_at(tab, x + 150.0, y, hand) and total(tab) == before + 4 * 420_000
+}
+
+test "a key that's pressed twice on the help's Close doesn't go on to the jar" {
+  tab = open_armed(1366, "Egg yolk")
+  (before, key) = (total(tab), each("enter", "space"))
+  tab.press_in(css(".jar canvas"), "?")
+  tab.press_in("Close", key)
+  wait(500ms)
+  expect tab.is_focused(css(".jar canvas"))
+  tab.press(key)
+  expect total(tab) == before
+  wait(1s)
+  for _ in 0..2 { tab.press(key) }
+  expect total(tab) == before + 840_000
+}
