@@ -2,6 +2,7 @@
 import widgets/shortcuts { Command }
 import ./hands
 import ./lapse
+import ./presses
 import ./saving
 import ./shelf
 
@@ -56,12 +57,13 @@ pub fn press(event: KeyEvent) {
 
 // A key that's pressed while the jar has the focus.
 pub fn press_on_jar(event: KeyEvent) {
+  is_meant = presses.accept_key(event)
   match event.key {
     "ArrowLeft" => hands.nudge(-1, 0, event.shift)
     "ArrowRight" => hands.nudge(1, 0, event.shift)
     "ArrowUp" => hands.nudge(0, -1, event.shift)
     "ArrowDown" => hands.nudge(0, 1, event.shift)
-    "Enter" | " " => if not event.repeat { hands.use_tool() }
+    "Enter" | " " => if is_meant and not event.repeat { hands.use_tool() }
     else => return
   }
 

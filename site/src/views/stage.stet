@@ -9,6 +9,7 @@ import ../rules/light { Foil }
 import ../state/commands
 import ../state/hands
 import ../state/lapse
+import ../state/presses
 import ../state/project
 import ../state/shelf
 import ./lamps { LampStand }
@@ -57,6 +58,7 @@ view JarCanvas() {
   }
 
   <canvas
+    id={presses.jar_id}
     width={glass.width * @sharpness}
     height={glass.height * @sharpness}
     class.brushing={hands.tool is :wrap | :peel and not lapse.is_open}
@@ -64,7 +66,9 @@ view JarCanvas() {
     tabindex="0"
     aria-label="The jar"
     on.mount={@artist = Painter.for_jar(element, shelf.current)}
-    on.pointerdown={if event.button == 0 { hands.press(event.id, spot_of(event)) }}
+    on.pointerdown={
+      if event.button == 0 and presses.accept(event) { hands.press(event.id, spot_of(event)) }
+    }
     on.pointermove={hands.move_to(event.id, spot_of(event))}
     on.pointerup={hands.release(event.id)}
     on.pointercancel={hands.cancel(event.id)}

@@ -85,10 +85,12 @@ fn open_armed(width: Int, tool: Str) -> BrowserTab {
   tab
 }
 
+// A new jar will have aged a little.
 fn expect_untouched(tab: BrowserTab) {
   jar = jar_in(tab)
-  expect jar.sediment == Jar(jar.seed).sediment and jar.lighting.foil == Jar(1).lighting.foil
-  expect tab.count(css(".toast")) == 0
+  var untouched = Jar(jar.seed)
+  while untouched.hour < jar.hour { untouched.pass_hour() }
+  expect jar == untouched and tab.count(css(".toast")) == 0
 }
 
 test "no button in any dialog passes a double-click or a double-tap on to the jar" {
@@ -105,8 +107,6 @@ test "no button in any dialog passes a double-click or a double-tap on to the ja
     labels = tab.texts(css("dialog button"))
     tab.press("escape")
     for label in labels {
-      // A new jar would begin to age, if it had any frames.
-      if label == "Fill a new jar" { tab.set_frame_rate(1) }
       tab.click(opener)
       tab.focus(css("dialog button", text: label))
       if press_twice(tab, css("dialog button", text: label), 500ms, hand) { times_over_jar += 1 }
@@ -115,7 +115,8 @@ test "no button in any dialog passes a double-click or a double-tap on to the ja
     }
   }
 
-  expect times_over_jar >= 5
+  // The rest of the buttons lie beside the jar.
+  expect times_over_jar >= 4
 }
 
 test "a run of presses uses the tool just if it began on the jar, even if it strays or goes on" {
