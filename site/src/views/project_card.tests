@@ -56,3 +56,24 @@ test "following the advice grows a rainbow in a jar whose green has hidden its b
   grow_for(tab, 14)
   expect status(tab) == ["100%", "Grown! Watch the time-lapse."]
 }
+
+test "an O is grown only as an O, and is named when a letter like it is chosen" {
+  set_time_limit(3m)
+  tab = open_with_jar(after_days(Jar(1), 12))
+  tab.set_frame_rate(4)
+  tab.click("Initial")
+  tab.type("Letter", "O")
+  for button in ["Wrap it for me", "All lamps: Amber"] { tab.click(button) }
+  grow_for(tab, 15)
+  expect tab.texts(css(".day")) == ["Day 27"]
+  for (letter, score, verdict) in [
+    ("O", "100%", "Grown! Watch the time-lapse."),
+    ("C", "98%", "It looks more like O."),
+    ("Q", "93%", "It looks more like O."),
+    ("X", "58%", "Aim for 85%."),
+    ("O", "100%", "Grown! Watch the time-lapse."),
+  ] {
+    tab.type("Letter", letter)
+    expect status(tab) == [score, verdict] and tab.is_visible(css(".grown")) == (letter == "O")
+  }
+}
