@@ -88,3 +88,42 @@ fn average_percent(scores: [F64]) -> Percent {
 
 // A picture that's at least this alike counts as grown.
 pub const good_likeness = 85
+
+pub type Verdict = short | grown | more_like(Letter)
+
+// Each letter's design, in the order of the alphabet.
+pub type Alphabet = List<Design> where it.size == 26
+
+pub fn alphabet() -> Alphabet { Letter.all.map(initial) }
+
+// The color that each patch shows.
+type Face = List<Species?> where it.size == patch_count
+
+fn face_of(jar: Jar) -> Face {
+  List.filled_by(patch_count, patch => survey.leader(jar, patch))
+}
+
+fn patches_right(design: Design, face: Face) -> Int {
+  var count = 0
+  for patch, wanted in design {
+    if wanted is not none and face[patch] == wanted { count += 1 }
+  }
+
+  count
+}
+
+// Initials share most of their patches, so a good score isn't enough. `score` is the letter's own.
+pub fn judge_initial(letter: Letter, score: Percent, designs: Alphabet, jar: Jar) -> Verdict {
+  spec right = designs.map(design => patches_right(design, face_of(jar)))
+  claim (result == :short) == (score < 85)
+  claim (result == :grown) == (score >= 85 and every count in right { count <= right[Int(letter)] })
+
+  // The letter that's named has the most, and is the earliest of those that do.
+  claim if result is :more_like(named) {
+    every at, count in right {
+      if at < Int(named) { count < right[Int(named)] } else { count <= right[Int(named)] }
+    }
+  }
+
+  if score < good_likeness { :short } else { :grown }
+}

@@ -67,3 +67,47 @@ test "each project's advice still works on day 200" {
   for tier in 0..5 { lettered.set_lamp(tier, :amber) }
   expect likeness(initial(:a), after_days(lettered, 14)) >= good_likeness
 }
+
+fn verdict_on(letter: Letter, designs: Alphabet, jar: Jar) -> Verdict {
+  judge_initial(letter, likeness(designs[Int(letter)], jar), designs, jar)
+}
+
+test "each of the 26 initials is grown as itself, and as no other" {
+  set_time_limit(5m)
+  (designs, young) = (alphabet(), after_days(Jar(1), 12))
+  for letter in Letter.all {
+    var jar = copy young
+    jar.set_foil(stencil(initial(letter)))
+    for tier in 0..5 { jar.set_lamp(tier, :amber) }
+    jar = after_days(jar, 15)
+    for chosen in Letter.all {
+      expected: Verdict = if chosen == letter {
+        :grown
+      } else if likeness(initial(chosen), jar) >= 85 {
+        :more_like(letter)
+      } else {
+        :short
+      }
+
+      expect verdict_on(chosen, designs, jar) == expected
+    }
+  }
+}
+
+test "a patch is right only if it shows a color that's wanted, and a tie goes to the chosen letter" {
+  // Row 2 is teal, and row 86 is black.
+  jar = after_days(Jar(1), 14)
+  var designs: Alphabet = List.filled(26, Design(List.filled<Species?>(patch_count, none)))
+  for letter in [Letter.d, Letter.m] {
+    designs[Int(letter)][patch_at(27, 2)] = :teal
+    designs[Int(letter)][patch_at(27, 86)] = :black
+  }
+
+  designs[Int(Letter.b)][patch_at(27, 2)] = :teal
+  for column in 0..9 { designs[Int(Letter.b)][patch_at(column, 86)] = :purple }
+  expect designs[..4].map(design => patches_right(design, face_of(jar))) == [0, 1, 0, 2]
+  expect patches_right(designs[0], face_of(Jar(1))) == 0
+  expect judge_initial(:m, 85, designs, jar) == :grown
+    and judge_initial(:m, 84, designs, jar) == :short
+  expect judge_initial(:z, 85, designs, jar) == :more_like(:d)
+}

@@ -1,5 +1,5 @@
 // What the keeper is trying to grow.
-import ../rules/design { Design, Project }
+import ../rules/design { Design, Project, Verdict }
 import ./hands
 import ./shelf
 
@@ -21,6 +21,13 @@ pub live progress = match @goal {
 }
 
 pub live target = if @goal is none { 100 } else { design.good_likeness }
+
+live alphabet = design.alphabet()
+
+pub live verdict: Verdict = match @chosen {
+  :initial => design.judge_initial(@letter, @progress, @alphabet, shelf.current)
+  :rainbow | :landscape => if @progress >= @target { :grown } else { :short }
+}
 
 pub fn toggle_outline() { @shows_outline = not @shows_outline }
 

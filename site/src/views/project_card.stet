@@ -73,13 +73,15 @@ view StencilControls() {
 }
 
 view Progress() {
-  live is_grown = project.progress >= project.target
-
-  <div class="progress" class.grown={@is_grown}>
+  <div class="progress" class.grown={project.verdict == :grown}>
     <progress aria-label="Progress" max="100" value={project.progress}></progress>
     <span class="score">"{project.progress}%"</span>
     <span class="verdict" role="status">
-      if @is_grown { "Grown! Watch the time-lapse." } else { "Aim for {project.target}%." }
+      match project.verdict {
+        :short => "Aim for {project.target}%."
+        :grown => "Grown! Watch the time-lapse."
+        :more_like(letter) => "It looks more like {letter.name.upper_ascii()}."
+      }
     </span>
   </div>
 }
