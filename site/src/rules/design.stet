@@ -125,5 +125,10 @@ pub fn judge_initial(letter: Letter, score: Percent, designs: Alphabet, jar: Jar
     }
   }
 
-  if score < good_likeness { :short } else { :grown }
+  if score < good_likeness { return :short }
+  face = face_of(jar)
+  counts = designs.map(design => patches_right(design, face))
+  most = counts.max() else panic("there are letters")
+  if counts[Int(letter)] == most { return :grown }
+  :more_like(Letter.all[counts.find(most) else panic("some letter has the most")])
 }
