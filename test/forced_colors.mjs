@@ -1,0 +1,86 @@
+#!/usr/bin/env node
+// What can be seen in dark and light high-contrast themes, judged by the pixels.
+import assert from "node:assert/strict";
+import { withPage } from "./chromium.mjs";
+
+// These run in the page, on a screenshot.
+async function load(png) {
+  const bitmap = await createImageBitmap(new Blob([Uint8Array.fromBase64(png)]));
+  const pen = new OffscreenCanvas(bitmap.width, bitmap.height).getContext("2d", { willReadFrequently: true });
+  pen.drawImage(bitmap, 0, 0);
+  const brightness = (color) => color
+    .map((part) => part <= 10 ? part / 3295 : ((part / 255 + 0.055) / 1.055) ** 2.4)
+    .reduce((sum, part, at) => sum + part * [0.2126, 0.7152, 0.0722][at], 0.05);
+
+  window.colorsIn = ({ x, y, width, height }, margin = 0) => {
+    const { data } = pen.getImageData(x - margin, y - margin, width + 2 * margin, height + 2 * margin);
+    return Array.from({ length: data.length / 4 }, (_, at) => [...data.slice(at * 4, at * 4 + 3)]);
+  };
+
+  window.colorAt = ({ x, y, width, height }) => colorsIn({ x: x + width / 2, y: y + height / 2, width: 1, height: 1 })[0];
+  window.contrastOf = (colors) => {
+    const levels = colors.map(brightness);
+    return levels.reduce((a, b) => Math.max(a, b)) / levels.reduce((a, b) => Math.min(a, b));
+  };
+
+  window.boxesOf = (selector) => [...document.querySelectorAll(selector)].map((it) => it.getBoundingClientRect());
+}
+
+await withPage(async ({ send, run, until, click }) => {
+  async function look() {
+    await run(() => Promise.allSettled(document.getAnimations().filter((it) => it instanceof CSSTransition).map((it) => it.finished)));
+    await run(load, (await send("Page.captureScreenshot")).data);
+  }
+
+  const faults = [];
+  const check = (isRight, what) => { if (!isRight) faults.push(what); };
+  const contrasts = (selector, margin) => run((selector, margin) => boxesOf(selector).map((box) => contrastOf(colorsIn(box, margin))), selector, margin);
+  const middles = (selector) => run((selector) => boxesOf(selector).filter((box) => box.width > 8).map(colorAt).join(" "), selector);
+
+  await click("Fast");
+  await until(() => Number(document.querySelector(".day").textContent.slice(4)) > 8);
+  for (const button of ["Pause", "Copy jar", "Initial"]) await click(button);
+  await look();
+  const trueColors = await middles(".swatch, .bar span");
+
+  for (const scheme of ["dark", "light"]) {
+    const features = { "forced-colors": "active", "prefers-color-scheme": scheme, "prefers-reduced-motion": "reduce" };
+    await send("Emulation.setEmulatedMedia", { features: Object.entries(features).map(([name, value]) => ({ name, value })) });
+    await look();
+
+    for (const [selector, margin, count] of [
+      [".choices > [aria-pressed=true], .switches [aria-pressed=true]", -5, 2],
+      [".tip", 1, 3],
+      ["progress", 2, 1],
+      [".bar", 2, 1],
+      [".swatch", 2, 6],
+    ]) {
+      const found = await contrasts(selector, margin);
+      check(found.length === count && found.every((contrast) => contrast >= 4.5), `${scheme}: ${selector} can't be seen`);
+    }
+
+    check(await middles(".swatch, .bar span") === trueColors, `${scheme}: the microbes or the sulfur have lost their colors`);
+
+    // The bar's ends are the part that's done and the part that isn't.
+    const ends = await run(() => {
+      const [{ x, y, width, height }] = boxesOf("progress");
+      return contrastOf([x + 5, x + width - 5].map((x) => colorAt({ x, y, width: 0, height })));
+    });
+    check(ends >= 3, `${scheme}: the progress bar doesn't show how far it has come`);
+
+    // A letter is whole if a far wider list shows no more of it.
+    for (const letter of ["w", "a"]) {
+      const pictures = [];
+      for (const width of ["9rem", ""]) {
+        await run((letter, width) => Object.assign(document.querySelector("select"), { value: letter }).style.width = width, letter, width);
+        await look();
+        pictures.push(await run(() => colorsIn({ ...boxesOf("select")[0].toJSON(), width: 36 }, -5).join(" ")));
+      }
+
+      check(pictures[0] === pictures[1], `${scheme}: the letter ${letter} is cut off`);
+    }
+  }
+
+  assert.deepEqual(faults, []);
+  console.log("the choices, the bars and the microbes' colors can be seen in both themes");
+});
