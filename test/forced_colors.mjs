@@ -26,14 +26,47 @@ async function load(png) {
   window.boxesOf = (selector) => [...document.querySelectorAll(selector)].map((it) => it.getBoundingClientRect());
 }
 
+// Lists whatever can't be made out, in the open dialog or else the page: any words, any mark that
+// has none, and any chosen control whose background is like the rest.
+function hardToSee() {
+  const found = [];
+  const root = document.querySelector("dialog") ?? document.querySelector("main");
+  const isShown = (it) => it.checkVisibility() && !it.closest("[inert], :disabled, option, .sr-only");
+  const isInWindow = (box) => box.width >= 1 && box.height >= 1 && box.bottom <= innerHeight;
+  for (const element of [...root.querySelectorAll(":not(svg, svg *)")].filter(isShown)) {
+    for (const node of element.childNodes) {
+      if (!(node instanceof Text) || node.data.trim() === "") continue;
+      const range = new Range();
+      range.selectNode(node);
+      const box = range.getBoundingClientRect();
+
+      // A lone digit's strokes are too thin to fill a pixel, so this is under the usual 4.5.
+      if (isInWindow(box) && contrastOf(colorsIn(box)) < 4) found.push(`"${node.data}"`);
+    }
+
+    const box = element.getBoundingClientRect();
+    if (element.matches("span:empty:not(.bar *), .bar, progress, input") && isInWindow(box)) {
+      if (contrastOf(colorsIn(box, 1)) < 3) found.push(`${element.localName}.${element.classList[0]}`);
+    }
+
+    if (element.matches("[aria-pressed=true], [aria-selected=true], [aria-current=true]")) {
+      const nearEdge = colorAt({ x: box.x + 3, y: box.y, width: 0, height: box.height });
+      const page = colorAt({ x: 1, y: 1, width: 0, height: 0 });
+      if (contrastOf([nearEdge, page]) < 3) found.push(`that ${element.ariaLabel ?? element.textContent} is chosen`);
+    }
+  }
+
+  return found;
+}
+
 await withPage(async ({ send, run, until, click }) => {
   async function look() {
     await run(() => Promise.allSettled(document.getAnimations().filter((it) => it instanceof CSSTransition).map((it) => it.finished)));
     await run(load, (await send("Page.captureScreenshot")).data);
   }
 
-  const faults = [];
-  const check = (isRight, what) => { if (!isRight) faults.push(what); };
+  const faults = new Set();
+  const check = (isRight, what) => { if (!isRight) faults.add(what); };
   const contrasts = (selector, margin) => run((selector, margin) => boxesOf(selector).map((box) => contrastOf(colorsIn(box, margin))), selector, margin);
   const middles = (selector) => run((selector) => boxesOf(selector).filter((box) => box.width > 8).map(colorAt).join(" "), selector);
 
@@ -79,8 +112,22 @@ await withPage(async ({ send, run, until, click }) => {
 
       check(pictures[0] === pictures[1], `${scheme}: the letter ${letter} is cut off`);
     }
+
+    // Each of these is pressed in turn, and the mouse stays on it.
+    for (const button of [
+      "Egg yolk", "Fine brush", "All lamps: Off", "Landscape", "Time-lapse", "Back to the jar", "New jar", "Cancel",
+      "Rename", "Cancel", "Tip out", "Keep it", "How it works", "Close", "Wrap", "All lamps: Daylight", "Initial",
+    ]) {
+      const { x, y } = await run((label) => [...document.querySelectorAll("button")]
+        .find((button) => (button.ariaLabel ?? button.textContent) === label).getBoundingClientRect().toJSON(), button);
+      await send("Input.dispatchMouseEvent", { type: "mouseMoved", x: x + 8, y: y + 8 });
+      await click(button);
+      if (button === "Time-lapse") await click("Stop");
+      await look();
+      for (const what of await run(hardToSee)) faults.add(`${scheme}: ${what} can't be seen`);
+    }
   }
 
-  assert.deepEqual(faults, []);
-  console.log("the choices, the bars and the microbes' colors can be seen in both themes");
+  assert.deepEqual([...faults], []);
+  console.log("all that's on the page can be seen in both themes");
 });
