@@ -91,9 +91,12 @@ body {
   text-transform: none;
 }
 
-.panels button[aria-pressed="true"] {
-  box-shadow: inset 0 0 0 1.5px var(--primary);
-  background: color-mix(in srgb, var(--primary) 16%, transparent);
+/* In a high-contrast theme, Stet's look gives a pressed button the theme's own pair of colors. */
+@media (forced-colors: none) {
+  .panels button[aria-pressed="true"] {
+    box-shadow: inset 0 0 0 1.5px var(--primary);
+    background: color-mix(in srgb, var(--primary) 16%, transparent);
+  }
 }
 
 .buttons {

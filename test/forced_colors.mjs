@@ -61,7 +61,11 @@ function hardToSee() {
 
 await withPage(async ({ send, run, until, click }) => {
   async function look() {
-    await run(() => Promise.allSettled(document.getAnimations().filter((it) => it instanceof CSSTransition).map((it) => it.finished)));
+    // One fade may set off another. Only the magnifier's cells never stop.
+    await until(async () => {
+      for (let i = 0; i < 2; i++) await new Promise(requestAnimationFrame);
+      return document.getAnimations().every((it) => it.effect.getTiming().iterations === Infinity);
+    });
     await run(load, (await send("Page.captureScreenshot")).data);
   }
 

@@ -35,3 +35,10 @@ small {
 }
 
 .alive { color: #b9dc6b }
+
+@media (forced-colors: active) {
+  .swatch {
+    forced-color-adjust: none;
+    box-shadow: 0 0 0 1px CanvasText;
+  }
+}

@@ -88,3 +88,10 @@
   background: var(--glow);
   box-shadow: 0 0 8px var(--glow);
 }
+
+@media (forced-colors: active) {
+  .dot {
+    forced-color-adjust: none;
+    box-shadow: 0 0 0 1px ButtonText, 0 0 0 2px ButtonFace;
+  }
+}

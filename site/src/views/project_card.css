@@ -50,3 +50,18 @@ progress {
 .score { font-variant-numeric: tabular-nums }
 .verdict { color: var(--muted-foreground) }
 .grown .verdict { color: #b9dc6b }
+
+@media (forced-colors: active) {
+  /* The browser draws its own arrow, inside the padding. */
+  .stencil select { padding-right: 0 }
+
+  progress {
+    forced-color-adjust: none;
+    background: Canvas;
+    box-shadow: 0 0 0 1px CanvasText;
+  }
+
+  progress::-webkit-progress-bar { background: Canvas }
+  progress::-webkit-progress-value { background: Highlight }
+  progress::-moz-progress-bar { background: Highlight }
+}

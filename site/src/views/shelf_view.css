@@ -130,3 +130,9 @@ canvas {
   color: #251c15;
   background: linear-gradient(#f3c878, #e0a040);
 }
+
+@media (forced-colors: active) {
+  .shelved[aria-current="true"] { background: Highlight }
+
+  [aria-current="true"] :is(.jar-name, .jar-day) { color: HighlightText }
+}

@@ -77,3 +77,18 @@ line {
 
 .gauge span.oxygen { top: -1.4em }
 .gauge span.sulfide { bottom: 0.4em }
+
+@media (forced-colors: active) {
+  .bar {
+    forced-color-adjust: none;
+    box-shadow: 0 0 0 1px CanvasText;
+  }
+
+  dt::before {
+    forced-color-adjust: none;
+    -webkit-text-stroke: 1px CanvasText;
+  }
+
+  polygon,
+  line { stroke: CanvasText }
+}

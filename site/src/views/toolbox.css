@@ -47,3 +47,8 @@
 
 /* The hint changes with the snack, so it keeps room for the longest. */
 .snacks + .hint { min-height: 4.2em }
+
+@media (forced-colors: active) {
+  .tip { background: ButtonText }
+  [aria-pressed="true"] .tip { background: HighlightText }
+}
