@@ -56,3 +56,45 @@ await withBrowser(async ({ open, command }) => {
   await tab.click("Back to the jar");
   assert.ok(await showsFoil(tab), "the foil is still in sight");
 }, gpuFlags);
+
+// A browser restores each canvas in its own time, and until then it draws as a blank.
+await withBrowser(async ({ open }) => {
+  const tab = await open();
+  await tab.send("Page.enable");
+  await tab.send("Page.addScriptToEvaluateOnNewDocument", { source: `(${() => {
+    window.pens = new Set();
+    for (const { prototype } of [HTMLCanvasElement, OffscreenCanvas]) {
+      const { getContext } = prototype;
+      prototype.getContext = function (...args) {
+        const pen = getContext.apply(this, args);
+        pens.add(pen);
+        return pen;
+      };
+    }
+  }})()` });
+  for (const button of ["Pause", "Wrap all", "Copy jar"]) await tab.click(button);
+  await tab.reload();
+  await tab.until(() => pens.size >= 5);
+  const count = await tab.run(() => (window.pagePens = [...pens]).length);
+
+  for (let last = 0; last < count; last++) {
+    console.log(`of all the ${count} canvases, in sight or not, number ${last + 1} is restored last`);
+    await expectSamePictures(tab, () => tab.run(async (last) => {
+      const settle = async () => { for (let i = 0; i < 3; i++) await new Promise(requestAnimationFrame); };
+      const restore = (pen) => {
+        pen.reset();
+        pen.canvas.dispatchEvent(new Event("contextrestored"));
+      };
+
+      const late = pagePens[last];
+      late.reset();
+      late.putImageData = late.drawImage = () => {};
+      for (const pen of pagePens) if (pen !== late) restore(pen);
+      await settle();
+      delete late.putImageData;
+      delete late.drawImage;
+      restore(late);
+      await settle();
+    }, last));
+  }
+});
