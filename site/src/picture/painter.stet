@@ -38,6 +38,16 @@ pub fn Painter.lay_foil(self, foil: Foil) {
   @foil.flush()
 }
 
+// A browser that resets its graphics gives back each canvas blank, and in its own time. The foil
+// then has to be laid again, and the picture painted.
+pub fn Painter.wait_until_wiped(self) {
+  await race(
+    () => _ = await @pen.canvas.next_contextrestored(),
+    () => _ = await @mud.canvas.next_contextrestored(),
+    () => _ = await @foil.canvas.next_contextrestored(),
+  )
+}
+
 pub fn Painter.paint(self, photo: Photo, bubbles: [Bubble], foil_opacity: F64) {
   @mud.image.data.update((edit pixels) => @grain.develop(photo.colors, edit pixels))
   @mud.flush()

@@ -63,7 +63,11 @@ view ShelvedJar(specimen: Specimen) {
   task repaint {
     restart on @canvas is none, @shown
 
-    if @canvas is some(canvas) { paint(canvas, @shown.colors) }
+    // A browser that resets its graphics gives the canvas back blank.
+    while @canvas is some(canvas) {
+      paint(canvas, @shown.colors)
+      _ = await canvas.next_contextrestored()
+    }
   }
 
   <button

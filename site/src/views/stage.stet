@@ -29,13 +29,14 @@ pub view Stage() {
 view JarCanvas() {
   var artist: Painter? = none
   var laid_foil: Foil? = none
+  var wipes = 0
   var sharpness = if window.device_pixel_ratio > 1.0 { 2 } else { 1 }
 
   live foil = shelf.current.lighting.foil
   live foil_opacity = if lapse.is_open { 0.0 } else if hands.is_peeking { 0.1 } else { 1.0 }
 
   task repaint {
-    restart on @artist is none, shelf.current_id, lapse.shown, @foil, @foil_opacity
+    restart on @artist is none, @wipes, shelf.current_id, lapse.shown, @foil, @foil_opacity
 
     if @artist is not some(artist) { return }
     if @laid_foil != @foil {
@@ -44,6 +45,16 @@ view JarCanvas() {
     }
 
     artist.paint(lapse.shown, if lapse.is_open { [] } else { shelf.current.bubbles }, @foil_opacity)
+  }
+
+  task notice_wipes {
+    restart on @artist is none
+
+    while @artist is some(artist) {
+      await artist.wait_until_wiped()
+      @laid_foil = none
+      @wipes += 1
+    }
   }
 
   // A browser may never report a mouse's release, so a move without its button ends the gesture.
