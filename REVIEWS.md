@@ -1,5 +1,8 @@
 # Reviews
 
+Each review is of the commit that it names. What these two found has since been mended or decided, and README.md
+says what holds today.
+
 ## 2027-01-09, at 959b85e
 
 I drove the built page in headless Chromium, by mouse, keys and touch.

@@ -24,7 +24,7 @@ test "the page fits a phone, a tablet and a small laptop" {
   set_time_limit(2m)
   tab = open_paused()
   tab.click("Initial")
-  for (width, height) in [(360, 740), (730, 1000), (1140, 640)] {
+  for (width, height) in [(344, 740), (360, 740), (730, 1000), (1140, 640)] {
     tab.resize(width, height)
     expect not tab.overflows_horizontally(css("html"))
     expect not tab.overflows_horizontally(css(".time-bar"))
