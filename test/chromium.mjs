@@ -124,7 +124,7 @@ export async function withBrowser(steps, moreFlags = []) {
 
   try {
     await Promise.race([
-      steps({ open, openBlank, nextStall, command, origin }),
+      steps({ open, openBlank, nextStall, command }),
       exited.then(() => { throw Error("Chromium stopped early"); }),
     ]);
   } finally {

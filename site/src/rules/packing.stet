@@ -12,8 +12,8 @@ import ./specimen { Specimen }
 // What each file holds, by its key.
 pub type Filed = Map<Text, Specimen>
 
-// Of two manifests, the one with the larger `stamp` has the later change. `set_aside` has the keys
-// of the files that couldn't be read.
+// Of one turn's manifests, the one with the largest `stamp` has the latest change. `set_aside` has
+// the keys of the files that couldn't be read.
 pub data Manifest {
   stamp: Int,
   entries: List<Entry> = [],
