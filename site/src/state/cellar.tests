@@ -1,5 +1,5 @@
 import test_tabs { BrowserTab, becomes_true, css, open_tab, wait }
-import ../page_helpers { click_patch, jar_names, on_bench, press_jar }
+import ../page_helpers { click_patch, jar_names, on_bench, open_paused, press_jar }
 import ../picture/album { Album }
 import ../picture/photo
 import ../rules/design
@@ -136,6 +136,24 @@ test "a damaged jar is set aside with a message, and the first of the others tak
   reload(tab)
   wait(5s)
   expect filed_shelf(tab)?.jars == shelf.jars
+}
+
+test "two jars whose files are gone are set aside with one message, which shows only once" {
+  set_time_limit(2m)
+  tab = open_paused()
+  for _ in 0..2 { tab.click("Copy jar") }
+  wait(6s)
+
+  // Only an open page can remove a file. It has saved everything, so it leaves no parting copy.
+  for key in manifest_in(tab).files()[..2] { tab.store_file(key, none) }
+  tab.close()
+  next = open_tab("/")
+  come_to(next)
+  expect jar_names(next) == "Jar 3" and next.count(css(".toast")) == 1
+  expect next.is_visible("2 jars couldn't be read, so they have been set aside.")
+  wait(6s)
+  reload(next)
+  expect jar_names(next) == "Jar 3" and next.count(css(".toast, .alert")) == 0
 }
 
 test "if no jar can be read, there's a new one, and the old ones can still come back beside it" {

@@ -1,5 +1,5 @@
-import test_tabs { BrowserTab, css, role }
-import ../page_helpers { drag_between, hue_at, open_paused, point_at_patch }
+import test_tabs { BrowserTab, css, role, wait }
+import ../page_helpers { drag_between, grow_for, hue_at, open_paused, point_at_patch }
 import ./saving { jar_in }
 
 with test_tabs
@@ -102,4 +102,22 @@ test "however two strokes are drawn, each covers the same glass and is one step 
       expect tab.is_disabled("Peel all") and tab.is_disabled("Undo")
     }
   }
+}
+
+test "in the time-lapse, P stops and plays it, and the keys for the tools do nothing" {
+  set_time_limit(2m)
+  tab = open_paused()
+  grow_for(tab, 16)
+  tab.click("Wrap all")
+  tab.focus(css(".jar canvas"))
+  for (key, is_playing) in [("t", true), ("p", false), ("p", true)] {
+    tab.press(key)
+    moment = tab.value("Moment")
+    wait(300ms)
+    expect tab.is_visible("Stop") == is_playing and (tab.value("Moment") != moment) == is_playing
+  }
+
+  for key in ["e", "k", "control+z", "escape"] { tab.press(key) }
+  expect tab.is_visible("Resume") and tab.is_disabled("Wrap all")
+  expect tab.attribute("Wrap", "aria-pressed") == "true" and not tab.is_checked("Peek")
 }

@@ -26,3 +26,17 @@ test "a picture is of the moment that's showing, and a filmstrip is of five" {
   wait_for_pictures(tab, 2)
   expect saved_pictures(tab) == [("mud-filmstrip.png", 2552), ("mud-day-1.png", 536)]
 }
+
+test "a new jar's filmstrip is its one picture, and no saved picture shows foil" {
+  set_time_limit(2m)
+  tab = open_paused()
+  for button in ["New jar", "Fill a new jar", "Pause", "Save picture"] { tab.click(button) }
+  wait_for_pictures(tab, 1)
+  for button in ["Wrap all", "Save picture"] { tab.click(button) }
+  wait_for_pictures(tab, 2)
+  tab.click("Save filmstrip")
+  wait_for_pictures(tab, 3)
+  pictures = tab.downloads().map(file => file.body)
+  expect pictures == List.filled(3, pictures[0])
+  expect pictures[0].be32(16) == 536 and pictures[0].be32(20) == 888
+}

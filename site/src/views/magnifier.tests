@@ -39,3 +39,13 @@ test "the guide and the lens show what has grown" {
   expect tab.texts(css(".outlook"))[3] == "Too much oxygen"
   expect tab.count(css(".magnifier .microbe-purple path")) <= 1
 }
+
+test "the arrow keys stop the magnifier at the top and the bottom of the jar" {
+  set_time_limit(2m)
+  tab = open_paused()
+  tab.focus(css(".jar canvas"))
+  for (key, times, depth) in [("up", 100, "0.0"), ("down", 100, "26.7"), ("up", 1, "26.4")] {
+    for _ in 0..times { tab.press(key) }
+    expect tab.texts(css(".depth")) == ["{depth} cm down"]
+  }
+}

@@ -197,3 +197,22 @@ test "six of the widest names overlap nothing, and a laptop shows them with the 
     }
   }
 }
+
+fn are_pressed(tab: BrowserTab, buttons: [Str]) -> Bool {
+  buttons.all(button => tab.attribute(button, "aria-pressed") == "true")
+}
+
+test "the speed, the tool, the brush, Peek and Outline stay from jar to jar, but not past a reload" {
+  set_time_limit(2m)
+  tab = open_paused()
+  for button in ["Fast", "Pause", "Initial", "Copy jar", "Peel", "Broad brush", "Peek", "Outline"] {
+    tab.click(button)
+  }
+
+  press_jar(tab, "Jar 2")
+  expect on_bench(tab) == "Jar 2" and are_pressed(tab, ["Fast", "Peel", "Broad brush"])
+  expect tab.is_checked("Peek") and not tab.is_checked("Outline")
+  reload(tab)
+  expect tab.is_visible("Resume") and are_pressed(tab, ["Steady", "Wrap", "Medium brush"])
+  expect not tab.is_checked("Peek") and tab.is_checked("Outline")
+}

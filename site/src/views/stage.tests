@@ -161,3 +161,22 @@ test "a key that's pressed twice on the help's Close doesn't go on to the jar" {
   for _ in 0..2 { tab.press(key) }
   expect total(tab) == before + 840_000
 }
+
+test "a click repeats the last only within three quarters of a second and 100 pixels" {
+  set_time_limit(2m)
+  tab = open_paused()
+  tab.click("Egg yolk")
+  third_lamp = css("[aria-label^='Lamp 3']")
+  box = tab.bounding_box(third_lamp)
+  (x, y) = (box.width - 5.0, box.height / 2.0)
+  for (gap, distance, eggs) in [(650ms, 90.0, 0), (850ms, 90.0, 1), (100ms, 110.0, 1)] {
+    wait(1100ms)
+    before = total(tab)
+    tab.point_at(third_lamp, x, y)
+    tab.pointer_down()
+    tab.pointer_up()
+    wait(gap)
+    expect press_jar_at(tab, box.x + x + distance, box.y + y, :mouse)
+    expect total(tab) == before + eggs * 420_000
+  }
+}

@@ -156,3 +156,18 @@ test "at every edge, a snack is buried only if the press ends within three patch
     }
   }
 }
+
+test "Undo goes back exactly 50 steps" {
+  set_time_limit(3m)
+  tab = open_paused()
+  for _ in 0..30 {
+    for button in ["Wrap all", "Peel all"] { tab.click(button) }
+  }
+
+  for _ in 0..50 {
+    expect tab.is_enabled("Undo")
+    tab.click("Undo")
+  }
+
+  expect tab.is_disabled("Undo") and tab.is_disabled("Peel all")
+}
