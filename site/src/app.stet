@@ -3,9 +3,9 @@ import widgets/dialog
 import widgets/toasts
 import widgets/tooltips
 import ./rules/shelving { Shelf }
+import ./saving/saving
 import ./state/commands
 import ./state/lapse
-import ./state/saving
 import ./state/shelf
 import ./views/field_guide { FieldGuide }
 import ./views/help { Help }
@@ -55,7 +55,7 @@ view Page() {
 view EmptyBench() {
   <div class="middle empty-bench">
     <p role="status">"Your shelf has moved to another tab."</p>
-    <button class="primary" on.click={saving.ask_for_jar()}>"Tend it here"</button>
+    <button class="primary" on.click={saving.ask_for_shelf()}>"Tend it here"</button>
   </div>
 }
 

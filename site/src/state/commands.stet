@@ -1,9 +1,9 @@
 // What the keyboard does.
 import widgets/shortcuts { Command }
+import ../saving/saving
 import ./hands
 import ./lapse
 import ./presses
-import ./saving
 import ./shelf
 
 pub type Action = look | wrap | peel | peek | undo | pause | time_lapse | leave_time_lapse | help

@@ -1,6 +1,6 @@
 import test_tabs { BrowserTab, css, role, wait }
 import ../page_helpers { drag_between, grow_for, hue_at, open_paused, point_at_patch }
-import ./saving { jar_in }
+import ../saving/saving { jar_in }
 
 with test_tabs
 

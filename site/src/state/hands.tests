@@ -6,8 +6,8 @@ import ../rules/grid { patch_at }
 import ../rules/jar { Jar, after_days, filled_with_no_paper, nail_pieces, topmost_mud }
 import ../rules/recipe { filled }
 import ../rules/survey
+import ../saving/saving { jar_in, manifest_in, open_with_jar, reload }
 import ../views/warnings { hungry, is_in_window, too_rich }
-import ./saving { jar_in, manifest_in, open_with_jar, reload }
 
 with test_tabs
 

@@ -8,9 +8,9 @@ import ../rules/recipe { Recipe }
 import ../rules/shelving { Shelf }
 import ../rules/snack { Snack }
 import ../rules/specimen { Name }
+import ../saving/saving
 import ./hands
 import ./lapse
-import ./saving
 
 pub table Speed | label: Str | hours_a_second: F64 {
   slow          | "Slow"     | 6.0

@@ -1,7 +1,7 @@
 import test_tabs { BrowserTab, css }
 import ../page_helpers { click_patch, grow_for }
 import ../rules/jar { Jar, after_days, with_bands }
-import ../state/saving { open_with_jar }
+import ../saving/saving { open_with_jar }
 
 with test_tabs
 

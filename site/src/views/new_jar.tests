@@ -3,7 +3,7 @@ import ../page_helpers {
   click_patch, grow_for, hue_at, jar_names, on_bench, open_paused, press_jar, total,
 }
 import ../rules/jar { Jar }
-import ../state/saving { jar_in, open_with_jar, reload }
+import ../saving/saving { jar_in, open_with_jar, reload }
 import ./warnings { hungry, too_rich }
 
 with test_tabs

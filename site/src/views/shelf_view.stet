@@ -8,7 +8,7 @@ import ../rules/grid { columns, patch_count, rows }
 import ../rules/jar { Jar }
 import ../rules/shelving { max_jars }
 import ../rules/specimen { Specimen }
-import ../state/saving
+import ../saving/saving
 import ../state/shelf
 import ./new_jar { NewJarDialog }
 import ./rename { RenameDialog }

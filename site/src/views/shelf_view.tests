@@ -6,8 +6,8 @@ import ../rules/design
 import ../rules/jar { Jar, after_days }
 import ../rules/recipe { filled }
 import ../rules/shelving { twins }
-import ../state/cellar { open_with_shelf }
-import ../state/saving { come_to, filed_shelf, jar_in, open_with_jar, reload }
+import ../saving/cellar { open_with_shelf }
+import ../saving/saving { come_to, filed_shelf, jar_in, open_with_jar, reload }
 import ./rename { rename_to }
 import ./warnings { hungry, is_in_window, too_rich }
 

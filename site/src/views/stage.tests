@@ -2,7 +2,7 @@ import test_tabs { BrowserTab, css, open_tab, wait }
 import ../page_helpers { jar_names, open_paused, press_jar, total }
 import ../rules/bubbles { Bubble }
 import ../rules/jar { Jar, with_bubble }
-import ../state/saving { jar_in, open_with_jar }
+import ../saving/saving { jar_in, open_with_jar }
 
 with test_tabs
 

@@ -2,7 +2,7 @@ import random
 import test_tabs { BrowserTab, css }
 import ../page_helpers { click_patch, drag_between, grow_for, hue_at, open_paused, point_at_patch }
 import ../rules/grid { Patch }
-import ../state/saving { jar_in }
+import ../saving/saving { jar_in }
 
 with test_tabs
 

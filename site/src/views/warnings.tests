@@ -4,7 +4,7 @@ import ../page_helpers { click_patch, grow_for, open_paused, total, wait_until_r
 import ../rules/design { good_likeness, landscape_score }
 import ../rules/jar { Jar, after_days, after_eggs, with_snacks }
 import ../rules/survey
-import ../state/saving { open_with_jar }
+import ../saving/saving { open_with_jar }
 
 with test_tabs
 

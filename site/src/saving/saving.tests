@@ -7,11 +7,11 @@ import ../picture/album { Album, max_photos }
 import ../picture/photo { Photo }
 import ../rules/jar { Jar, after_days, without_paper }
 import ../rules/light { Lamp }
-import ../rules/packing { unseal }
 import ../rules/specimen { Specimen }
 import ../rules/survey
-import ../rules/turns { Turn }
-import ./lone_jar { Saved, parting_key, storage_key }
+import ./older_pages { Saved, parting_key, storage_key }
+import ./packing { unseal }
+import ./turns { Turn }
 
 with test_tabs
 
@@ -236,7 +236,11 @@ test "a tab that has given up the jar says so, and comes back with none of its o
 
 test "a tab that never answers holds up the next for only a second" {
   tab = open_blank_tab()
-  tab.store(:local, each(Turn { time: 1, luck: 1 }.mark_key(), Text(turn.old_turn_key)), "crashed")
+  tab.store(
+    :local,
+    each(Turn { time: 1, luck: 1 }.mark_key(), Text(handover.old_turn_key)),
+    "crashed",
+  )
   tab.visit("/")
   wait(1s)
   wait_until_ready(tab)
@@ -260,12 +264,12 @@ test "a tab that slept through losing the jar stores nothing more" {
 
 test "a tab that runs the page from before turns had marks is asked for the shelf" {
   tab = open_blank_tab()
-  tab.store(:local, turn.old_turn_key, "its turn")
+  tab.store(:local, handover.old_turn_key, "its turn")
   tab.visit("/")
   wait(500ms)
-  expect tab.stored(:local, turn.old_request_key) == "its turn"
+  expect tab.stored(:local, handover.old_request_key) == "its turn"
   expect not tab.is_visible(css(".jar canvas"))
-  tab.store(:local, turn.old_turn_key, none)
+  tab.store(:local, handover.old_turn_key, none)
   expect becomes_true(100ms, () => tab.is_visible(css(".jar canvas")))
 }
 

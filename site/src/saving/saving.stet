@@ -1,13 +1,24 @@
 // Keeps the shelf in the browser between visits. No time passes for it while the page is closed.
+//
+// Start here. The rest of the page uses only this file. The folder has:
+//
+//   saving       decides when the shelf is read and when it's saved
+//   cellar       reads it from the browser's storage, writes it there, and clears away old files
+//   handover     asks other tabs for the shelf, and hears when one of them asks
+//   older_pages  knows what earlier versions of the page stored
+//   packing      turns a shelf into a manifest and a file for each jar, and back again
+//   turns        puts the tabs' turns in order, and spells each turn's keys
+//
+// The last two are plain rules, with no vars and no storage.
 import widgets/toasts
-import ../rules/packing { Manifest }
 import ../rules/shelving { Shelf }
-import ../rules/turns { Version }
+import ../state/hands
+import ../state/lapse
+import ../state/shelf
 import ./cellar { Found }
-import ./hands
-import ./lapse
-import ./shelf
-import ./turn
+import ./handover
+import ./packing { Manifest }
+import ./turns { Version }
 
 // A jar with its album is about two megabytes, so it isn't saved at every change.
 const save_delay = 4s
@@ -45,12 +56,12 @@ var set_aside: List<Text> = []
 task take_turns {
   loop {
     await until @whereabouts == :on_its_way
-    await turn.begin()
+    await handover.begin()
     await restore()
     @whereabouts = :here
 
     await race(
-      () => await turn.wait_until_wanted(),
+      () => await handover.wait_until_wanted(),
       () => await Window.wait_for(["pagehide"]),
       () => await wait_for_room(),
     )
@@ -58,7 +69,7 @@ task take_turns {
     lapse.close()
     hands.let_go()
     if @is_allowed and not leave_parting_copy() { await save() }
-    turn.end()
+    handover.end()
   }
 }
 
@@ -67,12 +78,12 @@ fn wait_for_room() {
   loop {
     await until @access == :no_room
     await sleep(save_delay)
-    await turn.mark()
-    if turn.is_marked_on_file { await restore() }
+    await handover.mark()
+    if handover.is_marked_on_file { await restore() }
   }
 }
 
-pub fn ask_for_jar() {
+pub fn ask_for_shelf() {
   if @whereabouts == :in_another_tab { @whereabouts = :on_its_way }
 }
 
@@ -80,7 +91,7 @@ pub fn ask_for_jar() {
 task ask_on_return {
   loop {
     await Window.wait_for(["pageshow"])
-    ask_for_jar()
+    ask_for_shelf()
   }
 }
 
@@ -90,7 +101,7 @@ fn restore() {
 
   // Unless the stored shelf is later, this tab's own may have changes that couldn't be stored.
   if @version.map(own => found.version > own) else true { put_up(found) }
-  if not turn.is_marked_on_file {
+  if not handover.is_marked_on_file {
     @access = :no_room
     return
   }
@@ -130,7 +141,7 @@ task notice_changes {
   run while @is_ready and @is_allowed
   restart on shelf.revision, shelf.is_paused
 
-  @version = Version { turn: turn.current, stamp: stamp() + 1 }
+  @version = Version { turn: handover.current, stamp: stamp() + 1 }
   @has_changes = true
 }
 
@@ -186,6 +197,6 @@ fn snapshot() -> Manifest {
 fn save() {
   filed_version = copy @version
   is_stored = await cellar.store(snapshot())
-  @has_save_failed = not is_stored and not turn.is_cut_short()
+  @has_save_failed = not is_stored and not handover.is_cut_short()
   if is_stored and filed_version == @version { @stored_version = filed_version }
 }

@@ -1,8 +1,8 @@
 import ../picture/album { max_photos }
-import ./grid { patch_at }
-import ./jar { at_hour }
-import ./recipe { Recipe }
-import ./shelving { twins }
+import ../rules/grid { patch_at }
+import ../rules/jar { at_hour }
+import ../rules/recipe { Recipe }
+import ../rules/shelving { twins }
 
 fn files_of(shelf: Shelf) -> Filed { Map.of(shelf.jars, specimen => ("{specimen.id}", specimen)) }
 

@@ -6,8 +6,8 @@ import bytes { Anywhere, Bytes }
 import crc
 import ../picture/album { Album }
 import ../picture/photo { Photo }
-import ./shelving { Shelf, max_jars }
-import ./specimen { Specimen }
+import ../rules/shelving { Shelf, max_jars }
+import ../rules/specimen { Specimen }
 
 // What each file holds, by its key.
 pub type Filed = Map<Text, Specimen>

@@ -5,9 +5,9 @@ import ../picture/photo
 import ../rules/design
 import ../rules/grid { patch_at }
 import ../rules/jar { Jar, after_eggs }
-import ../rules/packing { shelf_of, with_full_album }
 import ../rules/recipe { usual_recipe }
 import ../views/rename { rename_to }
+import ./packing { shelf_of, with_full_album }
 import ./saving {
   come_to, filed_shelf, manifest_in, manifest_key, next_turn, open_with_nothing_stored, reload,
   turn_in,
@@ -46,7 +46,7 @@ test "a jar from before the shelf opens as Jar 1 with nothing lost, from a file 
   jar.set_lamp(2, :amber)
   album.add(photo.of(jar))
   saved =
-    bytes.encode(lone_jar.Saved { jar, album, is_paused: true, project: :initial, letter: :r })
+    bytes.encode(older_pages.Saved { jar, album, is_paused: true, project: :initial, letter: :r })
   only = Specimen {
     id: 1,
     name: "Jar 1",

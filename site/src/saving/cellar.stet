@@ -7,12 +7,12 @@
 // So a page that's going leaves any unsaved changes as text, which is called its parting copy.
 import bytes { Anywhere, Bytes }
 import codec
-import ../rules/packing { Entry, Filed, Manifest, seal, unseal }
 import ../rules/shelving { Shelf }
 import ../rules/specimen { Specimen }
-import ../rules/turns { Turn, Version, owner_of }
-import ./lone_jar
-import ./turn
+import ./handover
+import ./older_pages
+import ./packing { Entry, Filed, Manifest, seal, unseal }
+import ./turns { Turn, Version, owner_of }
 
 // The files that are known to be stored, and that a manifest may therefore rely on.
 var filed: Filed = Map()
@@ -38,7 +38,7 @@ pub fn find() -> Found? {
 
   // This is read first, so that it can't be newer than the list of the files that it relies on.
   parting = last_parting_copy()
-  files = try await turn.stored_files()
+  files = try await handover.stored_files()
   on_file = await last_manifest(files)
   newest = if parting.version() > on_file.version() { parting } else { on_file }
   if newest.manifest is some(manifest) { return await open(newest.turn, manifest, files) }
@@ -46,7 +46,7 @@ pub fn find() -> Found? {
   keys = files
     .map(((key, _)) => key)
     .filter(key => owner_of(key) is some(owner) and key.starts_with(owner.jar_prefix()))
-  if keys.is_empty() { return await lone_jar.find() }
+  if keys.is_empty() { return await older_pages.find() }
 
   // The manifest is lost, so each jar comes back from its newest file. The time is later than any
   // stamp or id that they may have.
@@ -117,15 +117,15 @@ fn parting_copy_of(owner: Turn) -> Manifest? {
 
 fn remove_earlier_parting_copies() {
   for owner in parted_turns() {
-    if owner < turn.current { _ = Storage.set(:local, owner.parting_key(), none) }
+    if owner < handover.current { _ = Storage.set(:local, owner.parting_key(), none) }
   }
 }
 
 pub fn pack(shelf: Shelf, stamp: Int) -> Manifest { packing.pack(shelf, @filed, stamp) }
 
 pub fn leave_parting_copy(manifest: Manifest) -> Bool {
-  is_left = not turn.is_cut_short()
-    and Storage.set(:local, turn.current.parting_key(), codec.base64(seal(manifest)))
+  is_left = not handover.is_cut_short()
+    and Storage.set(:local, handover.current.parting_key(), codec.base64(seal(manifest)))
   if is_left { remove_earlier_parting_copies() }
   is_left
 }
@@ -139,7 +139,7 @@ pub fn store(take manifest: Manifest) -> Bool {
       else panic("a jar that has just been packed can be unpacked")
 
     // A jar's keys sort by age, and no two tries share one.
-    key = turn.current.jar_prefix()
+    key = handover.current.jar_prefix()
       + "{specimen.id}.{manifest.stamp.zero_pad(16)}.{Random.below(1_000_000_000)}"
     fresh[key] = specimen
     entry = Entry { file: key, update: none }
@@ -156,11 +156,11 @@ pub fn store(take manifest: Manifest) -> Bool {
   for key, specimen in fresh { @filed[key] = specimen }
 
   // A later parting copy may still rely on the old files.
-  if parting_copy_of(turn.current) is some(parting) and parting.stamp > manifest.stamp {
+  if parting_copy_of(handover.current) is some(parting) and parting.stamp > manifest.stamp {
     return true
   }
 
-  await keep_only(needed + [turn.current.manifest_key()])
+  await keep_only(needed + [handover.current.manifest_key()])
   true
 }
 
@@ -169,20 +169,20 @@ fn write_all(fresh: Filed, manifest: Manifest) -> Bool {
     if not await write(key, seal(specimen)) { return false }
   }
 
-  await write(turn.current.manifest_key(), seal(manifest))
+  await write(handover.current.manifest_key(), seal(manifest))
 }
 
 fn write(key: Text, contents: List<u8>) -> Bool {
-  not turn.is_cut_short()
+  not handover.is_cut_short()
     and await Storage.set_file(key, Files.from_bytes(key, "application/octet-stream", contents))
 }
 
 fn keep_only(needed: List<Text>) {
   remove_earlier_parting_copies()
-  _ = Storage.set(:local, turn.current.parting_key(), none)
-  await lone_jar.clear_away()
-  files = await turn.stored_files() else return
-  for key in turn.current.leftovers(files.map(((key, _)) => key), needed) {
+  _ = Storage.set(:local, handover.current.parting_key(), none)
+  await older_pages.clear_away()
+  files = await handover.stored_files() else return
+  for key in handover.current.leftovers(files.map(((key, _)) => key), needed) {
     _ = await Storage.set_file(key, none)
   }
 }

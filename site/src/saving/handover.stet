@@ -4,7 +4,7 @@
 // The one in localStorage can be removed even as a page goes, so it tells the next tab when to stop
 // waiting. That storage may be full, though, and a tab that has stalled sees it as it used to be.
 import storage
-import ../rules/turns { Turn }
+import ./turns { Turn }
 
 // A tab that has crashed or stalled never answers.
 const patience = 1s
@@ -21,14 +21,14 @@ pub var is_marked_on_file = false
 var is_marked_locally = false
 
 // The latest turn that's been seen among the files.
-var latest = turns.oldest
+var last_on_file = turns.oldest
 
 var outside_changes = 0
 live other_tabs = storage.watch(turns.prefix, on.outside_change: @outside_changes += 1)
 
 pub fn stored_files() -> List<(Text, File)>? {
   files = try await Storage.files(turns.prefix)
-  @latest = turns.latest(files.map(((key, _)) => key))
+  @last_on_file = turns.latest(files.map(((key, _)) => key))
   files
 }
 
@@ -36,7 +36,7 @@ pub fn stored_files() -> List<(Text, File)>? {
 pub fn begin() {
   asked_at = Clock.now().ms()
   _ = await stored_files()
-  last = max(max(@current, @latest), turns.latest(Storage.keys(:local)))
+  last = max(max(@current, @last_on_file), turns.latest(Storage.keys(:local)))
   @current = Turn.after(last, asked_at, Clock.now().ms(), Random.below(1_000_000_000))
   await mark()
 }
@@ -83,10 +83,10 @@ pub fn wait_until_wanted() {
     if is_cut_short() or turns.latest(Storage.keys(:local)) > @current { return }
     _ = await stored_files()
     await race(
-      () => await until @outside_changes != heard or @latest > @current,
+      () => await until @outside_changes != heard or @last_on_file > @current,
       () => await Window.wait_for(["visibilitychange"]),
     )
-    if @latest > @current { return }
+    if @last_on_file > @current { return }
   }
 }
 

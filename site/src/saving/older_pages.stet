@@ -8,8 +8,8 @@ import ../rules/letters { Letter }
 import ../rules/recipe { usual_recipe }
 import ../rules/shelving { Shelf }
 import ../rules/specimen { Specimen }
-import ../rules/turns { Version }
 import ./cellar { Found }
+import ./turns { Version }
 
 pub const storage_key = "jar"
 pub const parting_key = "jar.parting"
