@@ -11,21 +11,11 @@ import ../rules/shelving { Shelf }
 import ../rules/specimen { Specimen }
 import ./handover
 import ./older_pages
-import ./packing { Entry, Filed, Manifest, seal, unseal }
-import ./turns { Turn, Version, owner_of }
+import ./packing { Entry, Filed, Found, Manifest, seal, unseal }
+import ./turns { Turn, Version, owner_if }
 
 // The files that are known to be stored, and that a manifest may therefore rely on.
 var filed: Filed = Map()
-
-// What was stored. `shelf` is none if there's no jar, or none that could be read.
-pub data Found {
-  shelf: Shelf? = none,
-  is_paused: Bool = false,
-  version: Version = Version { turn: turns.oldest, stamp: 0 },
-  next_id: Int = 1,
-  set_aside: List<Text> = [],
-  newly_unread: Int = 0,
-}
 
 // A manifest, with the turn that stored it. It's none if it's lost.
 data Record { turn: Turn = turns.oldest, manifest: Manifest? = none }
@@ -43,10 +33,8 @@ pub fn find() -> Found? {
   newest = if parting.version() > on_file.version() { parting } else { on_file }
   if newest.manifest is some(manifest) { return await open(newest.turn, manifest, files) }
 
-  keys = files
-    .map(((key, _)) => key)
-    .filter(key => owner_of(key) is some(owner) and key.starts_with(owner.jar_prefix()))
-  if keys.is_empty() { return await older_pages.find() }
+  keys = files.map(((key, _)) => key).filter(key => owner_if(:jar, key) is not none)
+  if keys.is_empty() { return await older_pages.find_lone_jar() }
 
   // The manifest is lost, so each jar comes back from its newest file. The time is later than any
   // stamp or id that they may have.
@@ -64,9 +52,7 @@ fn open(owner: Turn, manifest: Manifest, files: List<(Text, File)>) -> Found {
   }
 
   packing.Unpacked { shelf, set_aside, newly_unread } = packing.unpack(manifest, @filed)
-
-  // A tab that still runs an older page may remove the files that it knows of, so they're replaced.
-  @filed.retain((key, _) => owner_of(key) != turns.oldest)
+  @filed.retain((key, _) => not older_pages.may_remove(key))
   Manifest { is_paused, stamp, next_id, .. } = manifest
   Found {
     shelf,
@@ -84,7 +70,7 @@ fn read_sealed<T: Bytes<Anywhere> + Owned>(file: File) -> T? {
 
 fn last_manifest(files: List<(Text, File)>) -> Record {
   for (key, file) in reverse files {
-    if owner_of(key) is some(owner) and key == owner.manifest_key() {
+    if owner_if(:manifest, key) is some(owner) {
       return Record { turn: owner, manifest: await read_sealed<Manifest>(file) }
     }
   }
@@ -92,32 +78,26 @@ fn last_manifest(files: List<(Text, File)>) -> Record {
   Record {}
 }
 
-// The turns that have left a parting copy, with the earliest first.
-fn parted_turns() -> List<Turn> {
-  Storage.keys(:local)
-    .filter_map(key => if owner_of(key) is some(owner) and key == owner.parting_key() {
-      owner
-    } else {
-      none
-    })
-}
-
 // A copy that can't be read is passed over.
 fn last_parting_copy() -> Record {
-  for owner in reverse parted_turns() {
-    if parting_copy_of(owner) is some(manifest) { return Record { turn: owner, manifest } }
+  for key in reverse Storage.keys(:local) {
+    if owner_if(:parting_copy, key) is some(owner) and read_parting_copy(key) is some(manifest) {
+      return Record { turn: owner, manifest }
+    }
   }
 
   Record {}
 }
 
-fn parting_copy_of(owner: Turn) -> Manifest? {
-  unseal<Manifest>(try codec.from_base64(try Storage.get(:local, owner.parting_key())))
+fn read_parting_copy(key: Str) -> Manifest? {
+  unseal<Manifest>(try codec.from_base64(try Storage.get(:local, key)))
 }
 
 fn remove_earlier_parting_copies() {
-  for owner in parted_turns() {
-    if owner < handover.current { _ = Storage.set(:local, owner.parting_key(), none) }
+  for key in Storage.keys(:local) {
+    if owner_if(:parting_copy, key) is some(owner) and owner < handover.current {
+      _ = Storage.set(:local, key, none)
+    }
   }
 }
 
@@ -137,10 +117,7 @@ pub fn store(take manifest: Manifest) -> Bool {
     if entry.update is none { continue }
     specimen = packing.unpack_jar(entry, @filed, manifest.loose_photos)
       else panic("a jar that has just been packed can be unpacked")
-
-    // A jar's keys sort by age, and no two tries share one.
-    key = handover.current.jar_prefix()
-      + "{specimen.id}.{manifest.stamp.zero_pad(16)}.{Random.below(1_000_000_000)}"
+    key = handover.current.jar_key(specimen.id, manifest.stamp, Random.below(1_000_000_000))
     fresh[key] = specimen
     entry = Entry { file: key, update: none }
   }
@@ -156,7 +133,8 @@ pub fn store(take manifest: Manifest) -> Bool {
   for key, specimen in fresh { @filed[key] = specimen }
 
   // A later parting copy may still rely on the old files.
-  if parting_copy_of(handover.current) is some(parting) and parting.stamp > manifest.stamp {
+  if read_parting_copy(handover.current.parting_key()) is some(parting)
+      and parting.stamp > manifest.stamp {
     return true
   }
 
@@ -180,7 +158,7 @@ fn write(key: Text, contents: List<u8>) -> Bool {
 fn keep_only(needed: List<Text>) {
   remove_earlier_parting_copies()
   _ = Storage.set(:local, handover.current.parting_key(), none)
-  await older_pages.clear_away()
+  await older_pages.remove_lone_jar()
   files = await handover.stored_files() else return
   for key in handover.current.leftovers(files.map(((key, _)) => key), needed) {
     _ = await Storage.set_file(key, none)

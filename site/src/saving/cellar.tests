@@ -28,7 +28,7 @@ pub fn open_with_shelf(shelf: Shelf) -> BrowserTab {
 }
 
 fn store_shelf(tab: BrowserTab, shelf: Shelf, owner: Turn) {
-  files: Filed = Map.of(shelf.jars, specimen => ("{owner.jar_prefix()}{specimen.id}.0", specimen))
+  files: Filed = Map.of(shelf.jars, specimen => (owner.jar_key(specimen.id, 1, 0), specimen))
   for key, specimen in files { tab.store_file(key, seal(specimen)) }
   tab.store_file(owner.manifest_key(), seal(packing.pack(shelf, files, 1)))
 }
@@ -98,7 +98,9 @@ test "a shelf from before turns had their own keys opens whole, and moves to new
   expect tab.stored(:local, "shelf.parting") is none and tab.stored_file(set_aside[0]) is not none
 
   // A tab that still runs the older page goes on saving there.
-  store_shelf(tab, Shelf(5), turns.oldest)
+  late: Filed = Map.of(Shelf(5).jars, specimen => ("shelf.jar.{specimen.id}.0", specimen))
+  for key, specimen in late { tab.store_file(key, seal(specimen)) }
+  tab.store_file("shelf", seal(packing.pack(Shelf(5), late, 1)))
   reload(tab)
   wait(5s)
   expect filed_shelf(tab) == shelf
@@ -110,7 +112,7 @@ type Damage = replaced | cut_short | one_byte | removed
 
 test "a damaged jar is set aside with a message, and the first of the others takes the bench" {
   set_time_limit(2m)
-  (shelf, key) = (three_jars(), "{earlier.jar_prefix()}2.0")
+  (shelf, key) = (three_jars(), earlier.jar_key(2, 1, 0))
   tab = open_with_shelf(shelf)
   var contents = seal(shelf.jars[1])
   contents[contents.size / 2] ^= 1
@@ -160,12 +162,12 @@ test "if no jar can be read, there's a new one, and the old ones can still come 
   set_time_limit(2m)
   shelf = three_jars()
   tab = open_with_shelf(shelf)
-  for id in 1..=3 { tab.store_file("{earlier.jar_prefix()}{id}.0", "mud".bytes) }
+  for id in 1..=3 { tab.store_file(earlier.jar_key(id, 1, 0), "mud".bytes) }
   if each(false, true) { tab.store_file(manifest_key(tab), "mud".bytes) }
   reload(tab)
   expect tab.is_visible("Your saved jars couldn't be read, so here is a new one.")
   tab.click("Pause")
-  tab.store_file("{earlier.jar_prefix()}1.0", seal(shelf.jars[0]))
+  tab.store_file(earlier.jar_key(1, 1, 0), seal(shelf.jars[0]))
   reload(tab)
   wait(5s)
   expect filed_shelf(tab) is some(saved) and saved.jars.size == 2 and saved.jars[0] == shelf.jars[0]
@@ -187,7 +189,7 @@ test "a save writes only the jar that changed, and clears away what's no longer 
   before = manifest_in(tab).files()
 
   // A save that was cut short leaves a file that no manifest lists.
-  stray = "{earlier.jar_prefix()}4.0"
+  stray = earlier.jar_key(4, 1, 0)
   tab.store_file(stray, seal(Specimen(4, "Stray", 4, usual_recipe)))
   tab.click("Wrap all")
   reload(tab)

@@ -4,14 +4,11 @@
 // The one in localStorage can be removed even as a page goes, so it tells the next tab when to stop
 // waiting. That storage may be full, though, and a tab that has stalled sees it as it used to be.
 import storage
-import ./turns { Turn }
+import ./older_pages
+import ./turns { Turn, owner_if }
 
 // A tab that has crashed or stalled never answers.
 const patience = 1s
-
-// A tab that still runs the page from before turns had marks is asked for the shelf by these.
-pub const old_turn_key = "jar.turn"
-pub const old_request_key = "jar.request"
 
 // This tab's turn, or its last one.
 pub var current = turns.oldest
@@ -43,10 +40,7 @@ pub fn begin() {
 
 // The marks ask any other tab to stop.
 pub fn mark() {
-  if Storage.get(:local, old_turn_key) is some(other) {
-    _ = Storage.set(:local, old_request_key, other)
-  }
-
+  older_pages.ask_for_shelf()
   @is_marked_locally = Storage.set(:local, @current.mark_key(), "")
   @is_marked_on_file =
     await Storage.set_file(@current.mark_key(), Files.from_bytes("mark", "text/plain", []))
@@ -64,8 +58,7 @@ fn wait_until_free() {
 
 fn earlier_marks() -> List<Text> {
   Storage.keys(:local).filter(
-    key => key == old_turn_key
-      or (turns.owner_of(key) is some(owner) and owner < @current and key == owner.mark_key())
+    key => key == older_pages.mark_key or (owner_if(:mark, key) is some(owner) and owner < @current)
   )
 }
 

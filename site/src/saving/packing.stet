@@ -8,6 +8,7 @@ import ../picture/album { Album }
 import ../picture/photo { Photo }
 import ../rules/shelving { Shelf, max_jars }
 import ../rules/specimen { Specimen }
+import ./turns { Version }
 
 // What each file holds, by its key.
 pub type Filed = Map<Text, Specimen>
@@ -85,6 +86,16 @@ fn in_file(file: Text?, filed: Filed) -> read Specimen? { filed.get(try file) }
 
 fn position_of(photo: Photo, album: Album) -> Int? {
   album.frames.find_where(frame => frame.photo == photo)
+}
+
+// What a visit finds in storage. `shelf` is none if there's no jar, or none that could be read.
+pub data Found {
+  shelf: Shelf? = none,
+  is_paused: Bool = false,
+  version: Version = Version { turn: turns.oldest, stamp: 0 },
+  next_id: Int = 1,
+  set_aside: List<Text> = [],
+  newly_unread: Int = 0,
 }
 
 // `shelf` is none if no jar could be read. `newly_unread` counts the jars that have just been lost.

@@ -1,6 +1,6 @@
 // Keeps the shelf in the browser between visits. No time passes for it while the page is closed.
 //
-// Start here. The rest of the page uses only this file. The folder has:
+// Start here. The rest of the page uses only this file, and each file uses only those below it:
 //
 //   saving       decides when the shelf is read and when it's saved
 //   cellar       reads it from the browser's storage, writes it there, and clears away old files
@@ -15,9 +15,9 @@ import ../rules/shelving { Shelf }
 import ../state/hands
 import ../state/lapse
 import ../state/shelf
-import ./cellar { Found }
+import ./cellar
 import ./handover
-import ./packing { Manifest }
+import ./packing { Found, Manifest }
 import ./turns { Version }
 
 // A jar with its album is about two megabytes, so it isn't saved at every change.

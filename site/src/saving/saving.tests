@@ -9,7 +9,7 @@ import ../rules/jar { Jar, after_days, without_paper }
 import ../rules/light { Lamp }
 import ../rules/specimen { Specimen }
 import ../rules/survey
-import ./older_pages { Saved, parting_key, storage_key }
+import ./older_pages { Saved, file_key, parting_key }
 import ./packing { unseal }
 import ./turns { Turn }
 
@@ -113,10 +113,7 @@ test "of the file and the parting copy, the later is put up, and a bad copy is p
   set_time_limit(2m)
   (parting_stamp, day) = each((some(9), "Day 1"), (some(11), "Day 2"), (none, "Day 1"))
   tab = open_with_nothing_stored()
-  tab.store_file(storage_key, bytes.encode(Saved {
-    ..saved_with(after_days(Jar(1), 1)),
-    stamp: 10,
-  }))
+  tab.store_file(file_key, bytes.encode(Saved { ..saved_with(after_days(Jar(1), 1)), stamp: 10 }))
 
   parting = match parting_stamp {
     some(stamp) => bytes.encode(Saved { ..saved_with(after_days(Jar(1), 2)), stamp })
@@ -238,7 +235,7 @@ test "a tab that never answers holds up the next for only a second" {
   tab = open_blank_tab()
   tab.store(
     :local,
-    each(Turn { time: 1, luck: 1 }.mark_key(), Text(handover.old_turn_key)),
+    each(Turn { time: 1, luck: 1 }.mark_key(), Text(older_pages.mark_key)),
     "crashed",
   )
   tab.visit("/")
@@ -264,12 +261,12 @@ test "a tab that slept through losing the jar stores nothing more" {
 
 test "a tab that runs the page from before turns had marks is asked for the shelf" {
   tab = open_blank_tab()
-  tab.store(:local, handover.old_turn_key, "its turn")
+  tab.store(:local, older_pages.mark_key, "its turn")
   tab.visit("/")
   wait(500ms)
-  expect tab.stored(:local, handover.old_request_key) == "its turn"
+  expect tab.stored(:local, older_pages.request_key) == "its turn"
   expect not tab.is_visible(css(".jar canvas"))
-  tab.store(:local, handover.old_turn_key, none)
+  tab.store(:local, older_pages.mark_key, none)
   expect becomes_true(100ms, () => tab.is_visible(css(".jar canvas")))
 }
 
@@ -346,7 +343,7 @@ pub fn open_with_nothing_stored() -> BrowserTab {
 // Opens the page on a save from before there was a shelf.
 fn open_with_saved(contents: [u8]) -> BrowserTab {
   tab = open_with_nothing_stored()
-  tab.store_file(storage_key, contents)
+  tab.store_file(file_key, contents)
   reload(tab)
   tab
 }
@@ -368,20 +365,20 @@ test "a full disk is reported" {
 
 test "it's reported if nothing will be saved because an unreadable jar can't be set aside" {
   tab = open_with_nothing_stored()
-  tab.store_file(storage_key, "mud".bytes)
+  tab.store_file(file_key, "mud".bytes)
   tab.set_storage_full(true)
   reload(tab)
-  expect tab.is_visible(not_saving) and tab.stored_file(storage_key)?.text() == "mud"
+  expect tab.is_visible(not_saving) and tab.stored_file(file_key)?.text() == "mud"
 }
 
 test "a jar that stood in for one that couldn't be read gives way once it can be" {
   set_time_limit(2m)
   tab = open_with_nothing_stored()
-  tab.store_file(storage_key, "mud".bytes)
+  tab.store_file(file_key, "mud".bytes)
   tab.set_storage_full(true)
   reload(tab)
   tab.set_storage_full(false)
-  tab.store_file(storage_key, bytes.encode(saved_with(after_days(Jar(1), 2))))
+  tab.store_file(file_key, bytes.encode(saved_with(after_days(Jar(1), 2))))
   another = Turn { time: (Clock.now() + 100_000h).ms(), luck: 0 }
   tab.store(:local, another.mark_key(), "")
   expect becomes_true(1s, () => tab.is_visible("Tend it here"))
@@ -394,7 +391,7 @@ test "whatever was stored and whenever the disk fills, a change is saved or a wa
   set_time_limit(2m)
   (contents, starts_full) = (each(bytes.encode(saved_with(Jar(1))), "mud".bytes), each(false, true))
   tab = open_with_nothing_stored()
-  tab.store_file(storage_key, contents)
+  tab.store_file(file_key, contents)
   tab.set_storage_full(starts_full)
   reload(tab)
 

@@ -8,23 +8,42 @@ pub data Turn { time: Int, luck: Int }
 
 pub Turn is Ordered
 
-// What was stored before turns had keys of their own counts as this turn's.
+// It comes before any turn that a tab takes.
 pub const oldest = Turn { time: 0, luck: 0 }
 
 pub const prefix = "shelf"
 
 // Keys sort by their turn.
-fn Turn.name(self) -> Text {
-  if self == oldest { prefix } else { "{prefix}:{@time.zero_pad(16)}:{@luck.zero_pad(9)}" }
-}
+fn Turn.name(self) -> Text { "{prefix}:{@time.zero_pad(16)}:{@luck.zero_pad(9)}" }
+
+// What a key holds. A mark says that its turn has begun.
+pub type Kind = manifest | parting_copy | mark | jar
 
 pub fn Turn.manifest_key(self) -> Text { @name() }
 pub fn Turn.parting_key(self) -> Text { "{@name()}.parting" }
-pub fn Turn.jar_prefix(self) -> Text { "{@name()}.jar." }
-
-// This says that the turn has begun.
 pub fn Turn.mark_key(self) -> Text { "{@name()}.mark" }
 
+// A jar's keys sort by age. `luck` tells apart two tries at the same save.
+pub fn Turn.jar_key(self, id: Int, stamp: Int, luck: Int) -> Text {
+  "{@name()}.jar.{id}.{stamp.zero_pad(16)}.{luck}"
+}
+
+// Whose a key is, if it's of this kind.
+pub fn owner_if(kind: Kind, key: Str) -> Turn? {
+  if kind_of(key) == kind { owner_of(key) } else { none }
+}
+
+fn kind_of(key: Str) -> Kind? {
+  match key.split('.').list() {
+    [_] => :manifest
+    [_, "parting"] => :parting_copy
+    [_, "mark"] => :mark
+    [_, "jar", _, ..] => :jar
+    else => none
+  }
+}
+
+// A key that names no turn is the oldest's, so every tab's keys outrank it.
 pub fn owner_of(key: Str) -> Turn? {
   match key.cut('.').0.split(':').list() {
     [first] if first == prefix => oldest
