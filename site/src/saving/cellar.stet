@@ -112,6 +112,19 @@ pub fn leave_parting_copy(manifest: Manifest) -> Bool {
 
 // Stores a manifest, with a new file in place of each update. Returns false if it couldn't.
 pub fn store(take manifest: Manifest) -> Bool {
+  fresh = move_updates_to_files(edit manifest)
+  if not await write_all(fresh, manifest) {
+    await remove_files(fresh.keys())
+    return false
+  }
+
+  note_as_filed(fresh, manifest)
+  await clear_away_all_but(manifest)
+  true
+}
+
+// Returns the new files, which have yet to be written.
+fn move_updates_to_files(edit manifest: Manifest) -> Filed {
   var fresh: Filed = Map()
   for edit entry in manifest.entries {
     if entry.update is none { continue }
@@ -123,23 +136,7 @@ pub fn store(take manifest: Manifest) -> Bool {
   }
 
   manifest.loose_photos.clear()
-  if not await write_all(fresh, manifest) {
-    for key in fresh.keys() { _ = await Storage.set_file(key, none) }
-    return false
-  }
-
-  needed = manifest.files()
-  @filed.retain((key, _) => needed.has(key))
-  for key, specimen in fresh { @filed[key] = specimen }
-
-  // A later parting copy may still rely on the old files.
-  if read_parting_copy(handover.current.parting_key()) is some(parting)
-      and parting.stamp > manifest.stamp {
-    return true
-  }
-
-  await keep_only(needed + [handover.current.manifest_key()])
-  true
+  fresh
 }
 
 fn write_all(fresh: Filed, manifest: Manifest) -> Bool {
@@ -155,12 +152,26 @@ fn write(key: Text, contents: List<u8>) -> Bool {
     and await Storage.set_file(key, Files.from_bytes(key, "application/octet-stream", contents))
 }
 
-fn keep_only(needed: List<Text>) {
+fn note_as_filed(fresh: Filed, manifest: Manifest) {
+  needed = manifest.files()
+  @filed.retain((key, _) => needed.has(key))
+  for key, specimen in fresh { @filed[key] = specimen }
+}
+
+// Removes whatever this manifest has replaced, now that it's stored.
+fn clear_away_all_but(manifest: Manifest) {
+  // A later parting copy may still rely on the old files.
+  parting_key = handover.current.parting_key()
+  if read_parting_copy(parting_key) is some(parting) and parting.stamp > manifest.stamp { return }
+
+  needed = manifest.files() + [handover.current.manifest_key()]
   remove_earlier_parting_copies()
-  _ = Storage.set(:local, handover.current.parting_key(), none)
+  _ = Storage.set(:local, parting_key, none)
   await older_pages.remove_lone_jar()
   files = await handover.stored_files() else return
-  for key in handover.current.leftovers(files.map(((key, _)) => key), needed) {
-    _ = await Storage.set_file(key, none)
-  }
+  await remove_files(handover.current.leftovers(files.map(((key, _)) => key), needed))
+}
+
+fn remove_files(keys: List<Text>) {
+  for key in keys { _ = await Storage.set_file(key, none) }
 }

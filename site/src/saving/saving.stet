@@ -57,7 +57,7 @@ task take_turns {
   loop {
     await until @whereabouts == :on_its_way
     await handover.begin()
-    await restore()
+    await open_storage()
     @whereabouts = :here
 
     await race(
@@ -79,7 +79,7 @@ fn wait_for_room() {
     await until @access == :no_room
     await sleep(save_delay)
     await handover.mark()
-    if handover.is_marked_on_file { await restore() }
+    if handover.is_marked_on_file { await open_storage() }
   }
 }
 
@@ -95,26 +95,22 @@ task ask_on_return {
   }
 }
 
-fn restore() {
+// Nothing else changes `access`. It's granted last, so that no other save can begin meanwhile.
+fn open_storage() {
   @access = :unreadable
   found = await cellar.find() else return
-
-  // Unless the stored shelf is later, this tab's own may have changes that couldn't be stored.
-  if @version.map(own => found.version > own) else true { put_up(found) }
-  if not handover.is_marked_on_file {
+  restore(found)
+  if handover.is_marked_on_file {
+    await catch_up_files(found)
+    @access = :granted
+  } else {
     @access = :no_room
-    return
   }
-
-  // The files catch up now, or the parting copy could grow from one short visit to the next.
-  if found.shelf is not none and snapshot().entries.any(entry => entry.update is not none) {
-    await save()
-  }
-
-  @access = :granted
 }
 
-fn put_up(found: Found) {
+// Puts up the stored shelf if it's later. If not, this tab's may have changes that weren't stored.
+fn restore(found: Found) {
+  if @version is some(own) and found.version <= own { return }
   if found.newly_unread > 0 {
     toasts.show(news_of_unread(found), kind: :warning, duration: 0s)
   }
@@ -133,6 +129,13 @@ fn news_of_unread(found: Found) -> Text {
     (_, true) => "Your saved jars couldn't be read, so here is a new one."
     (1, false) => "A jar couldn't be read, so it has been set aside."
     (count, false) => "{count} jars couldn't be read, so they have been set aside."
+  }
+}
+
+// If this waited for a change, the parting copy could grow from one short visit to the next.
+fn catch_up_files(found: Found) {
+  if found.shelf is not none and snapshot().entries.any(entry => entry.update is not none) {
+    await save()
   }
 }
 
