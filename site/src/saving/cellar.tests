@@ -1,37 +1,18 @@
 import test_tabs { BrowserTab, becomes_true, css, open_tab, wait }
-import ../page_helpers { click_patch, jar_names, on_bench, open_paused, press_jar }
+import ../page_helpers {
+  click_patch, come_to, earlier_turn, filed_shelf, jar_names, manifest_in, manifest_key, next_turn,
+  on_bench, open_paused, open_with_nothing_stored, open_with_shelf, press_jar, reload, rename_to,
+  store_shelf, turn_in,
+}
 import ../picture/album { Album }
 import ../picture/photo
 import ../rules/design
 import ../rules/grid { patch_at }
 import ../rules/jar { Jar, after_eggs }
 import ../rules/recipe { usual_recipe }
-import ../views/rename { rename_to }
 import ./packing { shelf_of, with_full_album }
-import ./saving {
-  come_to, filed_shelf, manifest_in, manifest_key, next_turn, open_with_nothing_stored, reload,
-  turn_in,
-}
 
 with test_tabs
-
-// The turn that stored the shelves that these tests begin with.
-const earlier = Turn { time: 1, luck: 1 }
-
-// Opens the page, paused, once this shelf is in its files.
-pub fn open_with_shelf(shelf: Shelf) -> BrowserTab {
-  tab = open_with_nothing_stored()
-  store_shelf(tab, shelf, earlier)
-  reload(tab)
-  wait(5s)
-  tab
-}
-
-fn store_shelf(tab: BrowserTab, shelf: Shelf, owner: Turn) {
-  files: Filed = Map.of(shelf.jars, specimen => (owner.jar_key(specimen.id, 1, 0), specimen))
-  for key, specimen in files { tab.store_file(key, seal(specimen)) }
-  tab.store_file(owner.manifest_key(), seal(packing.pack(shelf, files, 1)))
-}
 
 // The second is on the bench.
 fn three_jars() -> Shelf {
@@ -112,7 +93,7 @@ type Damage = replaced | cut_short | one_byte | removed
 
 test "a damaged jar is set aside with a message, and the first of the others takes the bench" {
   set_time_limit(2m)
-  (shelf, key) = (three_jars(), earlier.jar_key(2, 1, 0))
+  (shelf, key) = (three_jars(), earlier_turn.jar_key(2, 1, 0))
   tab = open_with_shelf(shelf)
   var contents = seal(shelf.jars[1])
   contents[contents.size / 2] ^= 1
@@ -162,12 +143,12 @@ test "if no jar can be read, there's a new one, and the old ones can still come 
   set_time_limit(2m)
   shelf = three_jars()
   tab = open_with_shelf(shelf)
-  for id in 1..=3 { tab.store_file(earlier.jar_key(id, 1, 0), "mud".bytes) }
+  for id in 1..=3 { tab.store_file(earlier_turn.jar_key(id, 1, 0), "mud".bytes) }
   if each(false, true) { tab.store_file(manifest_key(tab), "mud".bytes) }
   reload(tab)
   expect tab.is_visible("Your saved jars couldn't be read, so here is a new one.")
   tab.click("Pause")
-  tab.store_file(earlier.jar_key(1, 1, 0), seal(shelf.jars[0]))
+  tab.store_file(earlier_turn.jar_key(1, 1, 0), seal(shelf.jars[0]))
   reload(tab)
   wait(5s)
   expect filed_shelf(tab) is some(saved) and saved.jars.size == 2 and saved.jars[0] == shelf.jars[0]
@@ -189,7 +170,7 @@ test "a save writes only the jar that changed, and clears away what's no longer 
   before = manifest_in(tab).files()
 
   // A save that was cut short leaves a file that no manifest lists.
-  stray = earlier.jar_key(4, 1, 0)
+  stray = earlier_turn.jar_key(4, 1, 0)
   tab.store_file(stray, seal(Specimen(4, "Stray", 4, usual_recipe)))
   tab.click("Wrap all")
   reload(tab)
@@ -228,15 +209,15 @@ test "whatever an earlier turn stores, and however late, a later turn's shelf is
   set_time_limit(2m)
   tab = open_with_shelf(three_jars())
   stale = Manifest { ..packing.pack(Shelf(5), Map(), manifest_in(tab).stamp + 1000), next_id: 9 }
-  tab.store_file(earlier.manifest_key(), seal(stale))
-  tab.store(:local, earlier.parting_key(), codec.base64(seal(stale)))
+  tab.store_file(earlier_turn.manifest_key(), seal(stale))
+  tab.store(:local, earlier_turn.parting_key(), codec.base64(seal(stale)))
   if each(false, true) { tab.store_file(manifest_key(tab), "mud".bytes) }
   expect not tab.is_visible("Tend it here")
   reload(tab)
   wait(5s)
   expect filed_shelf(tab)?.jars == three_jars().jars
-  expect tab.stored_file(earlier.manifest_key()) is none
-    and tab.stored(:local, earlier.parting_key()) is none
+  expect tab.stored_file(earlier_turn.manifest_key()) is none
+    and tab.stored(:local, earlier_turn.parting_key()) is none
 }
 
 // Reloads as a browser does when it drops every file that the page began to write as it went.

@@ -2,15 +2,17 @@ import bytes
 import codec
 import random
 import test_tabs { BrowserTab, becomes_true, css, open_blank_tab, open_tab, wait }
-import ../page_helpers { click_patch, grow_for, hue_at, open_paused, wait_until_ready }
+import ../page_helpers {
+  click_patch, come_to, filed_shelf, grow_for, hue_at, hungry, manifest_key, next_turn, not_saving,
+  open_paused, open_with_jar, open_with_nothing_stored, open_with_saved, reload, saved_with,
+  turn_in, wait_until_ready,
+}
 import ../picture/album { Album, max_photos }
 import ../picture/photo { Photo }
 import ../rules/jar { Jar, after_days, without_paper }
 import ../rules/light { Lamp }
-import ../rules/specimen { Specimen }
 import ../rules/survey
 import ./older_pages { Saved, file_key, parting_key }
-import ./packing { unseal }
 import ./turns { Turn }
 
 with test_tabs
@@ -178,15 +180,6 @@ test "a tab that was left in the background doesn't erase an egg that's buried i
   expect first.texts(css(".total")) == with_egg
 }
 
-// Goes to a tab, and asks for the jar if it isn't there.
-pub fn come_to(tab: BrowserTab) {
-  tab.show()
-  tab.set_frame_rate(4)
-  wait(50ms)
-  if tab.is_visible("Tend it here") { tab.click("Tend it here") }
-  wait_until_ready(tab)
-}
-
 test "however tabs are opened, left and closed, each one that shows the jar has every egg" {
   set_time_limit(5m)
   var rng = random.new(each(1, 2))
@@ -290,71 +283,11 @@ test "hiding the tab saves at once" {
   expect tab.stored_file(manifest_key(tab)) is not none
 }
 
-pub fn reload(tab: BrowserTab) {
-  tab.reload()
-  wait_until_ready(tab)
-}
-
-fn saved_with(jar: Jar) -> Saved {
-  Saved { jar, album: Album(photo.of(jar)), is_paused: true, project: :rainbow, letter: :a }
-}
-
-pub fn open_with_jar(jar: Jar) -> BrowserTab { open_with_saved(bytes.encode(saved_with(jar))) }
-
-// The jar that a page has, once it has had time to save it.
-pub fn jar_in(tab: BrowserTab) -> Jar {
-  wait(5s)
-  (filed_shelf(tab) else panic("nothing is saved")).on_bench().jar
-}
-
-// The turn of the tab that has the shelf.
-pub fn turn_in(tab: BrowserTab) -> Turn { turns.latest(tab.stored_keys(:local)) }
-
-pub fn manifest_key(tab: BrowserTab) -> Text { turn_in(tab).manifest_key() }
-
-// The turn that would begin if another tab were opened now.
-pub fn next_turn(tab: BrowserTab) -> Turn { Turn { time: turn_in(tab).time + 1, luck: 0 } }
-
-pub fn manifest_in(tab: BrowserTab) -> Manifest {
-  unseal<Manifest>(tab.stored_file(manifest_key(tab))?.body else [])
-    else panic("there's no manifest")
-}
-
-pub fn filed_shelf(tab: BrowserTab) -> Shelf? {
-  manifest = try unseal<Manifest>((try tab.stored_file(manifest_key(tab))).body)
-  var filed: packing.Filed = Map()
-  for key in manifest.files() {
-    if unseal<Specimen>(tab.stored_file(key)?.body else []) is some(specimen) {
-      filed[key] = specimen
-    }
-  }
-
-  packing.unpack(manifest, filed).shelf
-}
-
-// Only an open page can store a file, so this opens one and takes away what it saves.
-pub fn open_with_nothing_stored() -> BrowserTab {
-  tab = open_paused()
-  wait(5s)
-  for key in manifest_in(tab).files() + [manifest_key(tab)] { tab.store_file(key, none) }
-  tab
-}
-
-// Opens the page on a save from before there was a shelf.
-fn open_with_saved(contents: [u8]) -> BrowserTab {
-  tab = open_with_nothing_stored()
-  tab.store_file(file_key, contents)
-  reload(tab)
-  tab
-}
-
 test "a saved jar that can't be read is set aside" {
   tab = open_with_saved("mud".bytes)
   expect tab.is_visible("Your saved jar couldn't be read, so here is a new one.")
   expect tab.stored_file("jar.unread")?.text() == "mud"
 }
-
-const not_saving = "This browser isn't saving your shelf, so it won't be here next time."
 
 test "a full disk is reported" {
   tab = open_paused()
@@ -447,8 +380,8 @@ test "a tab that opened on a full disk doesn't put back what an earlier one has 
 
 test "a hungry jar asks for paper until it has some" {
   tab = open_with_jar(without_paper(Jar(1)))
-  expect tab.is_visible("The jar is hungry. Bury some paper.")
+  expect tab.is_visible(hungry)
   tab.click("Paper")
   click_patch(tab, 20, 70)
-  expect not tab.is_visible("The jar is hungry. Bury some paper.")
+  expect not tab.is_visible(hungry)
 }

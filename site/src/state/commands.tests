@@ -1,6 +1,5 @@
 import test_tabs { BrowserTab, css, role, wait }
-import ../page_helpers { drag_between, grow_for, hue_at, open_paused, point_at_patch }
-import ../saving/saving { jar_in }
+import ../page_helpers { drag_between, grow_for, hue_at, jar_in, open_paused, point_at_patch }
 
 with test_tabs
 

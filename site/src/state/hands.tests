@@ -1,13 +1,12 @@
 import test_tabs { BrowserTab, css, wait }
 import ../page_helpers {
-  click_patch, drag_between, grow_for, hue_at, point_at_patch, press_jar, total,
+  click_patch, drag_between, grow_for, hue_at, hungry, is_in_window, jar_in, manifest_in,
+  open_with_jar, point_at_patch, press_jar, reload, too_rich, total,
 }
 import ../rules/grid { patch_at }
 import ../rules/jar { Jar, after_days, filled_with_no_paper, nail_pieces, topmost_mud }
 import ../rules/recipe { filled }
 import ../rules/survey
-import ../saving/saving { jar_in, manifest_in, open_with_jar, reload }
-import ../views/warnings { hungry, is_in_window, too_rich }
 
 with test_tabs
 

@@ -1,11 +1,8 @@
 import test_tabs { BrowserTab, css }
-import ../page_helpers { click_patch, grow_for }
+import ../page_helpers { click_patch, grow_for, hungry, open_with_jar }
 import ../rules/jar { Jar, after_days, with_bands }
-import ../saving/saving { open_with_jar }
 
 with test_tabs
-
-const warning = "The jar is hungry. Bury some paper."
 
 fn share_of(tab: BrowserTab, kind: Species) -> Int {
   shown = tab.texts(css("li.microbe-{kind.name} .share"))[0]
@@ -21,20 +18,20 @@ fn open_aged(days: Int) -> BrowserTab {
 test "an aging jar asks for paper while its bands still show" {
   set_time_limit(3m)
   tab = open_aged(186)
-  expect not tab.is_visible(warning)
+  expect not tab.is_visible(hungry)
   grow_for(tab, 4)
-  expect tab.is_visible(warning)
+  expect tab.is_visible(hungry)
   expect share_of(tab, :cream) >= 4 and share_of(tab, :purple) > 15 and share_of(tab, :green) > 15
 }
 
 test "one helping of paper brings back a starved jar's green band" {
   set_time_limit(3m)
   tab = open_aged(340)
-  expect tab.is_visible(warning) and share_of(tab, :green) == 0
+  expect tab.is_visible(hungry) and share_of(tab, :green) == 0
   tab.click("Paper")
   click_patch(tab, 27, 72)
   grow_for(tab, 20)
-  expect not tab.is_visible(warning) and share_of(tab, :green) > 10
+  expect not tab.is_visible(hungry) and share_of(tab, :green) > 10
 }
 
 test "every share reads 10% just when the rainbow is grown" {

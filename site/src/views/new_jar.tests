@@ -1,10 +1,9 @@
 import test_tabs { BrowserTab, css }
 import ../page_helpers {
-  click_patch, grow_for, hue_at, jar_names, on_bench, open_paused, press_jar, total,
+  click_patch, grow_for, hue_at, hungry, jar_in, jar_names, on_bench, open_paused, open_with_jar,
+  press_jar, reload, too_rich, total,
 }
 import ../rules/jar { Jar }
-import ../saving/saving { jar_in, open_with_jar, reload }
-import ./warnings { hungry, too_rich }
 
 with test_tabs
 

@@ -1,7 +1,6 @@
 import test_tabs { BrowserTab, css }
-import ../page_helpers { click_patch, drag_between, grow_for, hue_at, open_paused }
+import ../page_helpers { click_patch, drag_between, grow_for, hue_at, open_paused, open_with_jar }
 import ../rules/jar { Jar, after_days }
-import ../saving/saving { open_with_jar }
 
 with test_tabs
 

@@ -1,13 +1,7 @@
-import test_tabs { BrowserTab, role }
-import ../page_helpers { jar_names, open_paused }
+import test_tabs { role }
+import ../page_helpers { jar_names, open_paused, rename_to }
 
 with test_tabs
-
-pub fn rename_to(tab: BrowserTab, name: Str) {
-  tab.click("Rename")
-  tab.type("Name", name)
-  tab.press("enter")
-}
 
 test "a name is trimmed, and typing it triggers no shortcut" {
   tab = open_paused()

@@ -1,15 +1,13 @@
 import test_tabs { BrowserTab, css, open_tab, wait }
 import ../page_helpers {
-  click_patch, grow_for, hue_at, jar_names, on_bench, open_paused, point_at_patch, press_jar, total,
+  click_patch, come_to, filed_shelf, grow_for, hue_at, hungry, is_in_window, jar_in, jar_names,
+  on_bench, open_paused, open_with_jar, open_with_shelf, point_at_patch, press_jar, reload,
+  rename_to, too_rich, total,
 }
 import ../rules/design
-import ../rules/jar { Jar, after_days }
+import ../rules/jar { after_days }
 import ../rules/recipe { filled }
 import ../rules/shelving { twins }
-import ../saving/cellar { open_with_shelf }
-import ../saving/saving { come_to, filed_shelf, jar_in, open_with_jar, reload }
-import ./rename { rename_to }
-import ./warnings { hungry, is_in_window, too_rich }
 
 with test_tabs
 

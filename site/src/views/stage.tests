@@ -1,16 +1,14 @@
 import test_tabs { BrowserTab, css, open_tab, wait }
-import ../page_helpers { jar_names, open_paused, press_jar, total }
+import ../page_helpers {
+  color_in_picture, jar_in, jar_names, open_paused, open_with_jar, press_jar, total,
+}
 import ../rules/bubbles { Bubble }
 import ../rules/jar { Jar, with_bubble }
-import ../saving/saving { jar_in, open_with_jar }
 
 with test_tabs
 
 // How blue the picture is at the middle of the patch in column 20, on the top edge of row 50.
-fn blueness(tab: BrowserTab) -> Int {
-  scale = tab.bounding_box(css(".jar canvas")).width / 472.0
-  tab.color_at(css(".jar canvas"), 184.0 * scale, 466.0 * scale).b
-}
+fn blueness(tab: BrowserTab) -> Int { color_in_picture(tab, (184.0, 466.0)).b }
 
 test "a bubble is drawn where it is, and not in the time-lapse" {
   tab = open_with_jar(with_bubble(Jar(1), Bubble { column: 20, depth: 200, seed: 8 }))

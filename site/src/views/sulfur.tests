@@ -1,13 +1,7 @@
 import test_tabs { BrowserTab, css }
-import ../page_helpers { click_patch, grow_for, open_paused }
+import ../page_helpers { click_patch, grow_for, number_in, open_paused, total }
 
 with test_tabs
-
-fn number_in(text: Str) -> Int {
-  text.replace(",", "").replace(" units", "").to_int() else panic("that isn't a number")
-}
-
-fn total(tab: BrowserTab) -> Int { number_in(tab.texts(css(".total"))[0]) }
 
 fn forms(tab: BrowserTab) -> List<Int> { tab.texts(css(".forms dd")).map(number_in) }
 

@@ -1,8 +1,9 @@
 import random
-import test_tabs { BrowserTab, css }
-import ../page_helpers { click_patch, drag_between, grow_for, hue_at, open_paused, point_at_patch }
+import test_tabs { css }
+import ../page_helpers {
+  click_patch, drag_between, grow_for, hue_at, jar_in, open_paused, point_at_patch,
+}
 import ../rules/grid { Patch }
-import ../saving/saving { jar_in }
 
 with test_tabs
 

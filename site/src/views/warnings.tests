@@ -1,23 +1,19 @@
 import random
-import test_tabs { BrowserTab, css, role }
-import ../page_helpers { click_patch, grow_for, open_paused, total, wait_until_ready }
+import test_tabs { css, role }
+import ../page_helpers {
+  click_patch, grow_for, hungry, is_in_window, open_paused, open_with_jar, reload, too_rich, total,
+}
 import ../rules/design { good_likeness, landscape_score }
 import ../rules/jar { Jar, after_days, after_eggs, with_snacks }
-import ../rules/survey
-import ../saving/saving { open_with_jar }
 
 with test_tabs
-
-pub const too_rich = "The jar has too much sulfur. Bury a nail."
-pub const hungry = "The jar is hungry. Bury some paper."
 
 test "two eggs bring the sulfur warning, and it outlasts a reload" {
   set_time_limit(3m)
   tab = open_with_jar(after_eggs(1, 2))
   expect tab.is_visible(too_rich)
   expect total(tab) == survey.count_sulfur(Jar(1)).total() + 840_000
-  tab.reload()
-  wait_until_ready(tab)
+  reload(tab)
   expect tab.is_visible(too_rich)
 }
 
@@ -87,15 +83,6 @@ fn rich_and_hungry() -> Jar {
   var jar = after_eggs(1, 6)
   while not survey.is_hungry(jar) { jar.pass_hour() }
   jar
-}
-
-pub fn is_in_window(tab: BrowserTab, target: Str, width: Int, height: Int) -> Bool {
-  box = tab.bounding_box(target)
-  0.0 <= box.x
-    and box.x + box.width <= F64(width)
-    and 0.0 <= box.y
-    and box.y + box.height <= F64(height)
-    and not tab.overflows_horizontally(target)
 }
 
 test "both warnings can be read with any project's score, on a laptop and on a phone" {
