@@ -1,13 +1,13 @@
 // What the page tests share.
-import bytes
 import test_tabs { BrowserTab, TestColor, becomes_true, css, open_tab, wait }
 import ./picture/album { Album }
 import ./picture/photo
 import ./rules/jar { Jar }
+import ./rules/recipe { usual_recipe }
 import ./rules/shelving { Shelf }
 import ./rules/specimen { Specimen }
 import ./saving/older_pages
-import ./saving/packing { Filed, Manifest, seal, unseal }
+import ./saving/packing { Filed, Manifest, seal, shelf_of, unseal }
 import ./saving/turns { Turn }
 
 // Opening the page.
@@ -35,36 +35,33 @@ pub fn open_with_nothing_stored() -> BrowserTab {
   tab
 }
 
-pub fn saved_with(jar: Jar) -> older_pages.Saved {
-  older_pages.Saved {
-    jar,
-    album: Album(photo.of(jar)),
-    is_paused: true,
-    project: :rainbow,
-    letter: :a,
-  }
+// The second is on the bench.
+pub fn three_jars() -> Shelf {
+  jars = [1, 2, 3].map(id => Specimen(id, specimen.name_from("Jar {id}"), u32(id), usual_recipe))
+  shelf_of(jars, bench_id: 2)
 }
-
-// Opens the page on a save from before there was a shelf.
-pub fn open_with_saved(contents: [u8]) -> BrowserTab {
-  tab = open_with_nothing_stored()
-  tab.store_file(older_pages.file_key, contents)
-  reload(tab)
-  tab
-}
-
-pub fn open_with_jar(jar: Jar) -> BrowserTab { open_with_saved(bytes.encode(saved_with(jar))) }
 
 // The turn that stored the shelves that tests begin with.
 pub const earlier_turn = Turn { time: 1, luck: 1 }
 
-// Opens the page, paused, once this shelf is in its files.
-pub fn open_with_shelf(shelf: Shelf) -> BrowserTab {
+fn open_with_stored(shelf: Shelf) -> BrowserTab {
   tab = open_with_nothing_stored()
   store_shelf(tab, shelf, earlier_turn)
   reload(tab)
+  tab
+}
+
+// Opens the page, paused, on this shelf, and waits until it has saved a manifest of its own.
+pub fn open_with_shelf(shelf: Shelf) -> BrowserTab {
+  tab = open_with_stored(shelf)
   wait(5s)
   tab
+}
+
+// Opens the page, paused, on a shelf that has just this jar.
+pub fn open_with_jar(jar: Jar) -> BrowserTab {
+  fresh = Specimen(1, "Jar 1", jar.seed, usual_recipe)
+  open_with_stored(shelf_of([Specimen { ..fresh, jar, album: Album(photo.of(jar)) }]))
 }
 
 pub fn reload(tab: BrowserTab) {
@@ -162,6 +159,17 @@ pub fn store_shelf(tab: BrowserTab, shelf: Shelf, owner: Turn) {
   files: Filed = Map.of(shelf.jars, specimen => (owner.jar_key(specimen.id, 1, 0), specimen))
   for key, specimen in files { tab.store_file(key, seal(specimen)) }
   tab.store_file(owner.manifest_key(), seal(packing.pack(shelf, files, 1)))
+}
+
+// A paused jar, as the page saved it before there was a shelf.
+pub fn as_lone_jar(jar: Jar) -> older_pages.Saved {
+  older_pages.Saved {
+    jar,
+    album: Album(photo.of(jar)),
+    is_paused: true,
+    project: :rainbow,
+    letter: :a,
+  }
 }
 
 // Pointing at the jar, and reading its colors.

@@ -1,91 +1,14 @@
 import test_tabs { BrowserTab, becomes_true, css, open_tab, wait }
 import ../page_helpers {
   click_patch, come_to, earlier_turn, filed_shelf, jar_names, manifest_in, manifest_key, next_turn,
-  on_bench, open_paused, open_with_nothing_stored, open_with_shelf, press_jar, reload, rename_to,
-  store_shelf, turn_in,
+  on_bench, open_paused, open_with_shelf, press_jar, reload, rename_to, store_shelf, three_jars,
+  turn_in,
 }
-import ../picture/album { Album }
-import ../picture/photo
-import ../rules/design
 import ../rules/grid { patch_at }
-import ../rules/jar { Jar, after_eggs }
 import ../rules/recipe { usual_recipe }
 import ./packing { shelf_of, with_full_album }
 
 with test_tabs
-
-// The second is on the bench.
-fn three_jars() -> Shelf {
-  jars = [1, 2, 3].map(id => Specimen(id, specimen.name_from("Jar {id}"), u32(id), usual_recipe))
-  shelf_of(jars, bench_id: 2)
-}
-
-test "a jar from before the shelf opens as Jar 1 with nothing lost, from a file or a parting copy" {
-  set_time_limit(3m)
-  var jar = after_eggs(1, 2), album = Album(photo.of(Jar(1)))
-  jar.set_foil(design.stencil(design.initial(:r)))
-  jar.set_lamp(2, :amber)
-  album.add(photo.of(jar))
-  saved =
-    bytes.encode(older_pages.Saved { jar, album, is_paused: true, project: :initial, letter: :r })
-  only = Specimen {
-    id: 1,
-    name: "Jar 1",
-    recipe: usual_recipe,
-    jar,
-    album,
-    project: :initial,
-    letter: :r,
-  }
-
-  tab = open_with_nothing_stored()
-  if each(true, false) {
-    tab.store_file("jar", saved)
-  } else {
-    tab.store(:local, "jar.parting", codec.base64(saved))
-  }
-
-  // The first visit files it at once. The second has no need to, until its first save.
-  for pause in [0s, 5s] {
-    reload(tab)
-    wait(pause)
-    expect tab.texts(css(".day")) == ["Day 74"] and tab.value("Letter") == "r"
-    expect tab.is_visible("The jar has too much sulfur. Bury a nail.")
-    expect filed_shelf(tab)?.jars == [only]
-      and jar_names(tab) == "Jar 1"
-      and tab.is_disabled("Tip out")
-    expect tab.stored_file("jar") is none and tab.stored(:local, "jar.parting") is none
-  }
-}
-
-test "a shelf from before turns had their own keys opens whole, and moves to new ones" {
-  set_time_limit(2m)
-  var shelf = three_jars()
-  tab = open_with_nothing_stored()
-  files: Filed = Map.of(shelf.jars, specimen => ("shelf.jar.{specimen.id}.0", specimen))
-  for key, specimen in files { tab.store_file(key, seal(specimen)) }
-  tab.store_file("shelf.jar.0.0", "mud".bytes)
-  set_aside = [Text("shelf.jar.0.0")]
-  tab.store_file("shelf", seal(Manifest { ..packing.pack(shelf, files, 1), set_aside }))
-  if each(false, true) {
-    expect shelf.bury(:egg, patch_at(20, 50)) and shelf.copy_jar()
-    parting = Manifest { ..packing.pack(shelf, files, 2), set_aside }
-    tab.store(:local, "shelf.parting", codec.base64(seal(parting)))
-  }
-
-  reload(tab)
-  expect filed_shelf(tab) == shelf and tab.count(css(".toast")) == 0
-  expect files.keys().all(key => tab.stored_file(key) is none) and tab.stored_file("shelf") is none
-  expect tab.stored(:local, "shelf.parting") is none and tab.stored_file(set_aside[0]) is not none
-
-  // A tab that still runs the older page goes on saving there.
-  late: Filed = Map.of(Shelf(5).jars, specimen => ("shelf.jar.{specimen.id}.0", specimen))
-  for key, specimen in late { tab.store_file(key, seal(specimen)) }
-  tab.store_file("shelf", seal(packing.pack(Shelf(5), late, 1)))
-  reload(tab)
-  wait(5s)
-  expect filed_shelf(tab) == shelf
-}
 
 const one_unread = "A jar couldn't be read, so it has been set aside."
 

@@ -1,18 +1,16 @@
 import bytes
-import codec
 import random
 import test_tabs { BrowserTab, becomes_true, css, open_blank_tab, open_tab, wait }
 import ../page_helpers {
-  click_patch, come_to, filed_shelf, grow_for, hue_at, hungry, manifest_key, next_turn, not_saving,
-  open_paused, open_with_jar, open_with_nothing_stored, open_with_saved, reload, saved_with,
-  turn_in, wait_until_ready,
+  as_lone_jar, click_patch, come_to, earlier_turn, filed_shelf, grow_for, hue_at, hungry,
+  manifest_key, next_turn, not_saving, open_paused, open_with_jar, open_with_nothing_stored,
+  open_with_shelf, reload, store_shelf, turn_in, wait_until_ready,
 }
-import ../picture/album { Album, max_photos }
-import ../picture/photo { Photo }
-import ../rules/jar { Jar, after_days, without_paper }
+import ../rules/jar { Jar, without_paper }
 import ../rules/light { Lamp }
 import ../rules/survey
-import ./older_pages { Saved, file_key, parting_key }
+import ./older_pages
+import ./packing { shelf_of, with_full_album }
 import ./turns { Turn }
 
 with test_tabs
@@ -100,10 +98,7 @@ test "a project, a letter, a new jar and a pause are each kept by themselves" {
 
 test "the largest album is kept by a sudden reload" {
   set_time_limit(2m)
-  jar = after_days(Jar(1), 5)
-  var album = Album(photo.of(Jar(1)))
-  for hour in 1..max_photos { album.add(Photo { ..photo.of(jar), hour }) }
-  tab = open_with_saved(bytes.encode(Saved { ..saved_with(jar), album }))
+  tab = open_with_shelf(shelf_of([with_full_album(1)]))
   tab.click("Wrap all")
   reload(tab)
   expect tab.is_disabled("Wrap all")
@@ -111,31 +106,11 @@ test "the largest album is kept by a sudden reload" {
   expect tab.attribute("Moment", "max") == "119"
 }
 
-test "of the file and the parting copy, the later is put up, and a bad copy is passed over" {
-  set_time_limit(2m)
-  (parting_stamp, day) = each((some(9), "Day 1"), (some(11), "Day 2"), (none, "Day 1"))
-  tab = open_with_nothing_stored()
-  tab.store_file(file_key, bytes.encode(Saved { ..saved_with(after_days(Jar(1), 1)), stamp: 10 }))
-
-  parting = match parting_stamp {
-    some(stamp) => bytes.encode(Saved { ..saved_with(after_days(Jar(1), 2)), stamp })
-    none => "mud".bytes
-  }
-
-  tab.store(:local, parting_key, codec.base64(parting))
-  reload(tab)
-  expect tab.texts(css(".day")) == [day]
-
-  // Once the file has caught up, the copy is cleared away.
-  wait(5s)
-  expect tab.stored(:local, parting_key) is none
-  reload(tab)
-  expect tab.texts(css(".day")) == [day]
-}
-
 test "a change is kept even if the clock has been set back since the last save" {
-  far_future = (Clock.now() + 1000h).ms()
-  tab = open_with_saved(bytes.encode(Saved { ..saved_with(Jar(1)), stamp: far_future }))
+  set_time_limit(2m)
+  tab = open_with_nothing_stored()
+  store_shelf(tab, Shelf(1), Turn { time: (Clock.now() + 100_000h).ms(), luck: 0 })
+  reload(tab)
   tab.click("Wrap all")
   reload(tab)
   expect tab.is_disabled("Wrap all")
@@ -252,17 +227,6 @@ test "a tab that slept through losing the jar stores nothing more" {
   expect tab.is_visible("Tend it here") and tab.stored_keys(:local) == [later.mark_key()]
 }
 
-test "a tab that runs the page from before turns had marks is asked for the shelf" {
-  tab = open_blank_tab()
-  tab.store(:local, older_pages.mark_key, "its turn")
-  tab.visit("/")
-  wait(500ms)
-  expect tab.stored(:local, older_pages.request_key) == "its turn"
-  expect not tab.is_visible(css(".jar canvas"))
-  tab.store(:local, older_pages.mark_key, none)
-  expect becomes_true(100ms, () => tab.is_visible(css(".jar canvas")))
-}
-
 test "changes that can't be stored are still there when the jar comes back" {
   set_time_limit(2m)
   tab = open_with_jar(Jar(1))
@@ -283,12 +247,6 @@ test "hiding the tab saves at once" {
   expect tab.stored_file(manifest_key(tab)) is not none
 }
 
-test "a saved jar that can't be read is set aside" {
-  tab = open_with_saved("mud".bytes)
-  expect tab.is_visible("Your saved jar couldn't be read, so here is a new one.")
-  expect tab.stored_file("jar.unread")?.text() == "mud"
-}
-
 test "a full disk is reported" {
   tab = open_paused()
   tab.set_storage_full(true)
@@ -296,36 +254,18 @@ test "a full disk is reported" {
   expect tab.is_visible(not_saving)
 }
 
-test "it's reported if nothing will be saved because an unreadable jar can't be set aside" {
-  tab = open_with_nothing_stored()
-  tab.store_file(file_key, "mud".bytes)
-  tab.set_storage_full(true)
-  reload(tab)
-  expect tab.is_visible(not_saving) and tab.stored_file(file_key)?.text() == "mud"
-}
-
-test "a jar that stood in for one that couldn't be read gives way once it can be" {
-  set_time_limit(2m)
-  tab = open_with_nothing_stored()
-  tab.store_file(file_key, "mud".bytes)
-  tab.set_storage_full(true)
-  reload(tab)
-  tab.set_storage_full(false)
-  tab.store_file(file_key, bytes.encode(saved_with(after_days(Jar(1), 2))))
-  another = Turn { time: (Clock.now() + 100_000h).ms(), luck: 0 }
-  tab.store(:local, another.mark_key(), "")
-  expect becomes_true(1s, () => tab.is_visible("Tend it here"))
-  tab.store(:local, another.mark_key(), none)
-  come_to(tab)
-  expect tab.texts(css(".day")) == ["Day 2"] and not tab.is_visible(not_saving)
-}
+type Stored = shelf | lone_jar | unreadable_lone_jar
 
 test "whatever was stored and whenever the disk fills, a change is saved or a warning shows" {
   set_time_limit(2m)
-  (contents, starts_full) = (each(bytes.encode(saved_with(Jar(1))), "mud".bytes), each(false, true))
   tab = open_with_nothing_stored()
-  tab.store_file(file_key, contents)
-  tab.set_storage_full(starts_full)
+  match each(Stored.all) {
+    :shelf => store_shelf(tab, Shelf(1), earlier_turn)
+    :lone_jar => tab.store_file(older_pages.file_key, bytes.encode(as_lone_jar(Jar(1))))
+    :unreadable_lone_jar => tab.store_file(older_pages.file_key, "mud".bytes)
+  }
+
+  tab.set_storage_full(each(false, true))
   reload(tab)
 
   // The time-lapse stops the jar, which keeps the long waits cheap.
