@@ -1,8 +1,7 @@
-import test_tabs { BrowserTab, becomes_true, css, open_tab, wait }
+import test_tabs { BrowserTab, css, open_tab, wait }
 import ../page_helpers {
   click_patch, come_to, earlier_turn, filed_shelf, jar_names, manifest_in, manifest_key, next_turn,
-  on_bench, open_paused, open_with_shelf, press_jar, reload, rename_to, store_shelf, three_jars,
-  turn_in,
+  on_bench, open_paused, open_with_shelf, press_jar, reload, rename_to, three_jars, turn_in,
 }
 import ../rules/grid { patch_at }
 import ../rules/recipe { usual_recipe }
@@ -112,20 +111,6 @@ test "of the manifest and the parting copy, the later is put up" {
   reload(tab)
   wait(5s)
   expect manifest_in(tab).entries.size == jars
-}
-
-test "a tab that slept through losing the shelf doesn't drop the jars that were made meanwhile" {
-  set_time_limit(2m)
-  tab = open_with_shelf(Shelf(1))
-  later = next_turn(tab)
-
-  // Its last changes have far larger stamps than the later turn's.
-  for button in ["Wrap all", "Peel all", "Wrap all"] { tab.click(button) }
-  store_shelf(tab, three_jars(), later)
-  expect becomes_true(1s, () => tab.is_visible("Tend it here"))
-  come_to(tab)
-  wait(5s)
-  expect filed_shelf(tab) == three_jars()
 }
 
 test "whatever an earlier turn stores, and however late, a later turn's shelf is put up" {

@@ -4,7 +4,7 @@ import ../page_helpers {
   click_patch, grow_for, hungry, is_in_window, open_paused, open_with_jar, reload, too_rich, total,
 }
 import ../rules/design { good_likeness, landscape_score }
-import ../rules/jar { Jar, after_days, after_eggs, with_snacks }
+import ../rules/jar { Jar, after_days, after_eggs, with_snacks, without_paper }
 
 with test_tabs
 
@@ -70,6 +70,14 @@ test "after eggs and any try at a cure, the page warns just when the landscape w
 
   jar = after_days(with_snacks(after_eggs(u32(rng.below(1000)), eggs), :nail, nails, row), 30)
   expect open_with_jar(jar).is_visible(too_rich) == (landscape_score(jar) < good_likeness)
+}
+
+test "a hungry jar asks for paper until it has some" {
+  tab = open_with_jar(without_paper(Jar(1)))
+  expect tab.is_visible(hungry)
+  tab.click("Paper")
+  click_patch(tab, 20, 70)
+  expect not tab.is_visible(hungry)
 }
 
 test "a jar that's too hungry for a landscape on day 220 says so" {
