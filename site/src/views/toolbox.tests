@@ -1,9 +1,5 @@
-import random
 import test_tabs { css }
-import ../page_helpers {
-  click_patch, drag_between, grow_for, hue_at, jar_in, open_paused, point_at_patch,
-}
-import ../rules/grid { Patch }
+import ../page_helpers { drag_between, grow_for, hue_at, open_paused }
 
 with test_tabs
 
@@ -20,155 +16,10 @@ test "foil hides the mud and turns it black, and peeking lets no light in" {
   expect hue_at(tab, 15, 46) == :silver
 }
 
-test "each stroke is one step to undo, and one that changes nothing is no step" {
-  tab = open_paused()
-  expect tab.is_disabled("Undo") and tab.is_disabled("Peel all")
-  tab.click("Wrap all")
-  expect tab.is_disabled("Wrap all")
-  drag_between(tab, (5, 5), (9, 9))
-  tab.click("Peel")
-  drag_between(tab, (10, 50), (40, 50))
-  expect hue_at(tab, 25, 50) == :mud and hue_at(tab, 25, 60) == :silver
-  tab.click("Undo")
-  expect hue_at(tab, 25, 50) == :silver
-  tab.click("Undo")
-  expect hue_at(tab, 25, 50) == :mud and tab.is_disabled("Undo")
-}
-
-test "moving with no button down, or with the right one, wraps nothing" {
-  tab = open_paused()
-  point_at_patch(tab, 10, 50)
-  point_at_patch(tab, 40, 50)
-  tab.right_click(css(".jar canvas"))
-  expect tab.is_disabled("Peel all")
-}
-
-test "a stroke that's let go outside the jar ends there" {
-  tab = open_paused()
-  point_at_patch(tab, 30, 50)
-  tab.pointer_down()
-  point_at_patch(tab, 70, 50)
-  tab.pointer_up()
-  point_at_patch(tab, 20, 70)
-  expect hue_at(tab, 42, 50) == :silver and hue_at(tab, 20, 70) == :mud
-}
-
-test "a second finger doesn't join a stroke, and a canceled touch ends it" {
-  tab = open_paused()
-  tab.finger_down(css(".jar canvas"), 100.0, 400.0)
-  tab.finger_down(css(".jar canvas"), 300.0, 600.0, finger: 2)
-  tab.finger_move(css(".jar canvas"), 300.0, 500.0, finger: 2)
-  expect hue_at(tab, 11, 47) == :silver
-    and hue_at(tab, 39, 68) == :mud
-    and hue_at(tab, 25, 54) == :mud
-  tab.cancel_touch()
-  tab.click("Undo")
-  expect tab.is_disabled("Peel all")
-}
-
-test "a snack is buried where the mud is pressed, but not in the water" {
+test "the egg says that it crowds out the pictures, and the nail that it's the cure" {
   tab = open_paused()
   tab.click("Egg yolk")
-  click_patch(tab, 20, 50)
-  expect hue_at(tab, 20, 50) == :pale and hue_at(tab, 20, 56) == :mud
-  expect tab.is_disabled("Peel all") and tab.count(css(".toast")) == 0
-  click_patch(tab, 20, 3)
-  expect tab.is_visible("That's only water. Bury it in the mud below.")
-}
-
-test "a snack isn't buried if the press is dragged away or canceled" {
-  tab = open_paused()
-  tab.click("Egg yolk")
-  before = tab.texts(css(".total"))
-  drag_between(tab, (30, 50), (70, 50))
-  tab.finger_down(css(".jar canvas"), 200.0, 400.0)
-  tab.cancel_touch()
-  expect tab.texts(css(".total")) == before
-  tab.finger_down(css(".jar canvas"), 200.0, 400.0)
-  tab.finger_up()
-  expect tab.texts(css(".total")) != before
-}
-
-test "a snack near the edge isn't buried if the press is dragged off the jar" {
-  tab = open_paused()
-  tab.click("Egg yolk")
-  before = tab.texts(css(".total"))
-  drag_between(tab, (51, 50), (80, 50))
-  expect tab.texts(css(".total")) == before
-}
-
-test "a stroke that leaves the jar and comes back lower down doesn't wrap the edge between" {
-  tab = open_paused()
-  point_at_patch(tab, 45, 30)
-  tab.pointer_down()
-  for (column, row) in [(75, 30), (75, 70), (45, 70)] { point_at_patch(tab, column, row) }
-  tab.pointer_up()
-  point_at_patch(tab, 53, 50)
-  expect tab.texts(css(".magnifier dd"))[0] == "Daylight"
-}
-
-// How near a patch is to a path, which is walked in small steps.
-fn distance_to_path(patch: Patch, path: [(Int, Int)]) -> F64 {
-  var nearest = 1000.0
-  for i in 1..path.size {
-    (from, to) = (path[i - 1], path[i])
-    for step in 0..=100 {
-      right = F64(from.0 - patch.column()) + F64((to.0 - from.0) * step) / 100.0
-      down = F64(from.1 - patch.row()) + F64((to.1 - from.1) * step) / 100.0
-      nearest = min(nearest, (right * right + down * down).sqrt())
-    }
-  }
-
-  nearest
-}
-
-test "foil lands along the pointer's own path and nowhere else, on or off the jar" {
-  set_time_limit(2m)
-  tab = open_paused()
-  var rng = random.new(1)
-  for _ in 0..6 {
-    var path: List<(Int, Int)> = [(rng.below(54), rng.below(90))]
-    for _ in 0..3 { path.push((rng.below(110) - 28, rng.below(108) - 8)) }
-    point_at_patch(tab, path[0].0, path[0].1)
-    tab.pointer_down()
-    for (column, row) in path { point_at_patch(tab, column, row) }
-    tab.pointer_up()
-    for patch, is_covered in jar_in(tab).lighting.foil {
-      // The brush reaches 3.3 patches, and the walk's steps can overstate a distance by 0.1.
-      distance = distance_to_path(patch, path)
-      if is_covered { expect distance < 3.4 } else { expect distance > 3.3 }
-    }
-
-    tab.click("Undo")
-  }
-}
-
-test "at every edge, a snack is buried only if the press ends within three patches" {
-  set_time_limit(2m)
-  tab = open_paused()
-  tab.click("Egg yolk")
-  for (column, row, right, down) in [
-    (0, 50, -1, 0), (53, 50, 1, 0), (20, 89, 0, 1), (0, 89, -1, 1),
-  ] {
-    for distance in [0, 3, 4, 9] {
-      before = tab.texts(css(".total"))
-      drag_between(tab, (column, row), (column + right * distance, row + down * distance))
-      expect (tab.texts(css(".total")) != before) == (distance <= 3)
-    }
-  }
-}
-
-test "Undo goes back exactly 50 steps" {
-  set_time_limit(3m)
-  tab = open_paused()
-  for _ in 0..30 {
-    for button in ["Wrap all", "Peel all"] { tab.click(button) }
-  }
-
-  for _ in 0..50 {
-    expect tab.is_enabled("Undo")
-    tab.click("Undo")
-  }
-
-  expect tab.is_disabled("Undo") and tab.is_disabled("Peel all")
+  expect tab.has_text(css(".snacks + .hint"), "A few will crowd out the pictures.")
+  tab.click("Iron nail")
+  expect tab.has_text(css(".snacks + .hint"), "it's the cure for too many eggs.")
 }

@@ -44,14 +44,6 @@ test "no egg is refused while the warning shows, and a new jar has no warning" {
   expect not tab.is_visible(too_rich)
 }
 
-test "the egg says that it crowds out the pictures, and the nail that it's the cure" {
-  tab = open_paused()
-  tab.click("Egg yolk")
-  expect tab.has_text(css(".snacks + .hint"), "A few will crowd out the pictures.")
-  tab.click("Iron nail")
-  expect tab.has_text(css(".snacks + .hint"), "it's the cure for too many eggs.")
-}
-
 // How many nails a keeper tries, and where.
 type Cure = nothing | too_few | near_the_top | in_the_deep_mud | along_the_bottom
 

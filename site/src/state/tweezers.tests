@@ -1,3 +1,4 @@
+// Taking snacks out, which hands.stet does.
 import test_tabs { BrowserTab, css, wait }
 import ../page_helpers {
   click_patch, drag_between, grow_for, hue_at, hungry, is_in_window, jar_in, manifest_in,
