@@ -1,7 +1,7 @@
 #!/usr/bin/env node
 // The rest of test/stalled_save.mjs. Run `stet build`, and then this with SITE=site/tmp/site.
-import { atEveryStep } from "../test/stalls.mjs";
-import { inBrowsers } from "../test/tabs.mjs";
+import { inBrowsers } from "../test/helpers/chromium.mjs";
+import { atEveryStep } from "../test/helpers/stalling.mjs";
 
 await inBrowsers({
   "the later tab stays open, and has yet to save": atEveryStep({}),

@@ -2,8 +2,8 @@
 // The browser's Back button may bring back a page as it was left, which has given up the shelf.
 import assert from "node:assert/strict";
 import { setTimeout as sleep } from "node:timers/promises";
-import { withPage } from "./chromium.mjs";
-import { eggsIn, messages } from "./tabs.mjs";
+import { withPage } from "./helpers/chromium.mjs";
+import { eggsIn, messages } from "./helpers/shelf.mjs";
 
 // Just after a copy, Chromium sometimes loads the page afresh instead, so one try waits a little.
 for (const pause of [0, 1000]) {

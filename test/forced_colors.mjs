@@ -1,7 +1,7 @@
 #!/usr/bin/env node
 // What can be seen in dark and light high-contrast themes, judged by the pixels.
 import assert from "node:assert/strict";
-import { withPage } from "./chromium.mjs";
+import { withPage } from "./helpers/chromium.mjs";
 
 // These run in the page, on a screenshot.
 async function load(png) {
@@ -59,7 +59,7 @@ function hardToSee() {
   return found;
 }
 
-await withPage(async ({ send, run, until, click }) => {
+await withPage(async ({ send, run, until, untilAfterDay, buttonBox, click }) => {
   async function look() {
     // One fade may set off another. Only the magnifier's cells never stop.
     await until(async () => {
@@ -75,7 +75,7 @@ await withPage(async ({ send, run, until, click }) => {
   const middles = (selector) => run((selector) => boxesOf(selector).filter((box) => box.width > 8).map(colorAt).join(" "), selector);
 
   await click("Fast");
-  await until(() => Number(document.querySelector(".day").textContent.slice(4)) > 8);
+  await untilAfterDay(8);
   for (const button of ["Pause", "Copy jar", "Initial"]) await click(button);
   await look();
   const trueColors = await middles(".swatch, .bar span");
@@ -122,8 +122,7 @@ await withPage(async ({ send, run, until, click }) => {
       "Egg yolk", "Fine brush", "All lamps: Off", "Landscape", "Time-lapse", "Back to the jar", "New jar", "Cancel",
       "Rename", "Cancel", "Tip out", "Keep it", "How it works", "Close", "Wrap", "All lamps: Daylight", "Initial",
     ]) {
-      const { x, y } = await run((label) => [...document.querySelectorAll("button")]
-        .find((button) => (button.ariaLabel ?? button.textContent) === label).getBoundingClientRect().toJSON(), button);
+      const { x, y } = await buttonBox(button);
       await send("Input.dispatchMouseEvent", { type: "mouseMoved", x: x + 8, y: y + 8 });
       await click(button);
       if (button === "Time-lapse") await click("Stop");

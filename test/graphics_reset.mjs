@@ -2,7 +2,7 @@
 // Every picture comes back by itself after the browser resets its graphics.
 import assert from "node:assert/strict";
 import { setTimeout as sleep } from "node:timers/promises";
-import { withBrowser } from "./chromium.mjs";
+import { withBrowser } from "./helpers/chromium.mjs";
 
 // With these, a GPU that's run in software draws the canvases, so they're lost when it crashes.
 const gpuFlags = [
@@ -47,7 +47,7 @@ await withBrowser(async ({ open, command }) => {
   for (const button of ["Pause", "Wrap all", "Copy jar"]) await tab.click(button);
   await expectSamePictures(tab, reset);
   await tab.click("Resume");
-  await tab.until(() => Number(document.querySelector(".day").textContent.slice(4)) > 2);
+  await tab.untilAfterDay(2);
   assert.ok(await showsFoil(tab), "the foil is still in sight");
 
   console.log("the time-lapse's picture comes back, and then the foil");

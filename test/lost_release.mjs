@@ -1,29 +1,16 @@
 #!/usr/bin/env node
 // What the page does when the browser never reports that a mouse was let go.
 import assert from "node:assert/strict";
-import { withPage } from "./chromium.mjs";
+import { withPage } from "./helpers/chromium.mjs";
 
-await withPage(async ({ send, run }) => {
+await withPage(async ({ send, run, total, jarBox, isEnabled, click }) => {
   const settle = () => run(async () => {
     for (let i = 0; i < 2; i++) await new Promise(requestAnimationFrame);
   });
 
-  // Presses a button without moving the mouse, and returns false if it's disabled.
-  async function click(label) {
-    const isEnabled = await run((label) => {
-      const button = [...document.querySelectorAll("button")]
-        .find((button) => (button.ariaLabel ?? button.textContent) === label);
-      const isEnabled = !button.disabled;
-      button.click();
-      return isEnabled;
-    }, label);
-    await settle();
-    return isEnabled;
-  }
-
   // Where the middle of a patch is in the window.
   async function place([column, row]) {
-    const box = await run(() => document.querySelector(".jar canvas").getBoundingClientRect().toJSON());
+    const box = await jarBox();
     const scale = box.width / 472;
     return { x: box.x + (24 + column * 8) * scale, y: box.y + (70 + row * 8) * scale };
   }
@@ -40,14 +27,16 @@ await withPage(async ({ send, run }) => {
   const hover = (to) => mouse("mouseMoved", to, 0);
   const release = (at) => mouse("mouseReleased", at, 0, { clickCount: 1 });
 
+  // The canvas is read once the page has had time to paint it.
+  const readCanvas = (...args) => settle().then(() => run(...args));
+
   // The color at the middle of each patch of a row. In a paused jar, only foil changes it.
-  const colorsAlong = (row) => run((row) => {
+  const colorsAlong = (row) => readCanvas((row) => {
     const pixels = document.querySelector(".jar canvas").getContext("2d").getImageData(0, 70 + row * 8, 472, 1).data;
     return Array.from({ length: 54 }, (_, column) => pixels.slice((24 + column * 8) * 4).slice(0, 3).join());
   }, row);
 
-  const picture = () => run(() => document.querySelector(".jar canvas").toDataURL());
-  const total = () => run(() => document.querySelector(".total").textContent);
+  const picture = () => readCanvas(() => document.querySelector(".jar canvas").toDataURL());
 
   await click("Pause");
 
@@ -59,9 +48,10 @@ await withPage(async ({ send, run }) => {
   const wrapped = await colorsAlong(50);
   assert.notEqual(wrapped[15], bare[15], "column 15 is covered");
   assert.deepEqual(wrapped.slice(30, 46), bare.slice(30, 46), "columns 30 to 45 are bare");
-  assert.ok(await click("Undo"));
+  assert.ok(await isEnabled("Undo"));
+  await click("Undo");
   assert.deepEqual(await colorsAlong(50), bare);
-  assert.ok(!await click("Peel all") && !await click("Undo"));
+  assert.ok(!await isEnabled("Peel all") && !await isEnabled("Undo"));
 
   let luck = 1;
   const below = (limit) => (luck = luck * 48271 % 2147483647) % limit;

@@ -1,26 +1,30 @@
 #!/usr/bin/env node
 // The largest shelf, in a browser with its real limits, reloaded at once after each change.
 import assert from "node:assert/strict";
-import { withPage } from "./chromium.mjs";
+import { withPage } from "./helpers/chromium.mjs";
+import { eggsIn } from "./helpers/shelf.mjs";
 
-await withPage(async ({ send, run, until, texts, total, pressJar, click, reload, use }) => {
-  // How many eggs each jar has had. Each must also have all of its photos.
-  async function eggs() {
-    const counts = [];
-    for (const at of (await texts(".jar-name")).keys()) {
-      await pressJar(at);
-      counts.push((await total() - firstTotal) / 420_000);
-      await click("Time-lapse");
-      assert.equal(await run(() => document.querySelector("[aria-label=Moment]").max), "119");
-      await click("Back to the jar");
-    }
+await withPage(async (tab) => {
+  const { send, run, until, texts, total, untilAfterDay, pressJar, click, reload, use } = tab;
+  const noEggs = await total();
 
-    return counts;
+  async function checkAllPhotosAreThere() {
+    await click("Time-lapse");
+    assert.equal(await run(() => document.querySelector("[aria-label=Moment]").max), "119");
+    await click("Back to the jar");
   }
 
-  const firstTotal = await total();
+  const eggs = async () => Object.values(await eggsIn(tab, noEggs, checkAllPhotosAreThere));
+
+  // It's dismissed once it's read, so that it can't be taken for the next press's.
+  async function checkOnlyMessage(message) {
+    assert.deepEqual(await texts(".toast span"), [message]);
+    await click("Dismiss");
+    await until(() => document.querySelector(".toast") === null);
+  }
+
   await click("Fast");
-  await until(() => Number(document.querySelector(".day").textContent.slice(4)) > 30);
+  await untilAfterDay(30);
 
   console.log("five copies of a running jar are kept");
   for (let copies = 0; copies < 5; copies++) await click("Copy jar");
@@ -55,7 +59,7 @@ await withPage(async ({ send, run, until, texts, total, pressJar, click, reload,
     for (let at = 0; at < 6; at++) {
       await pressJar(at);
       await use("Tweezers");
-      assert.ok((await texts(".toast")).at(-1).includes(message));
+      await checkOnlyMessage(message);
     }
 
     await reload();

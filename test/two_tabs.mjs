@@ -2,7 +2,8 @@
 // Two tabs in sight at once, when the first stalls or the site's localStorage is full.
 import assert from "node:assert/strict";
 import { setTimeout as sleep } from "node:timers/promises";
-import { eggsIn, fillLocalStorage, inBrowsers, messages } from "./tabs.mjs";
+import { inBrowsers } from "./helpers/chromium.mjs";
+import { eggsIn, fillLocalStorage, messages } from "./helpers/shelf.mjs";
 
 // Lets a tab run for nine seconds, and then keeps it busy for twelve.
 async function runAndStall(tab, meanwhile) {
@@ -39,11 +40,10 @@ const cases = {
     const total = await first.total();
     const second = await runAndStall(first, open);
     assert.deepEqual(await second.texts(".jar-name"), ["Jar 1"]);
-    const day = async () => Number((await second.texts(".day"))[0].slice(4));
-    const dayBefore = await day();
+    const dayBefore = await second.day();
     await second.reload();
     assert.deepEqual([await messages(second), await second.total()], [[], total]);
-    assert.ok(await day() >= dayBefore, "the jar is no younger");
+    assert.ok(await second.day() >= dayBefore, "the jar is no younger");
   },
 
   async "tabs take turns with the shelf when localStorage is full"({ open, openBlank }) {

@@ -1,7 +1,8 @@
-// Wherever a tab stalls in a save, the shelf is afterward just as a later tab left it.
+// What test/stalled_save.mjs and slow/stalled_save.mjs share. They check that wherever a tab stalls
+// in a save, the shelf is afterward just as a later tab left it.
 import assert from "node:assert/strict";
 import { setTimeout as sleep } from "node:timers/promises";
-import { eggsIn, fillLocalStorage, messages } from "./tabs.mjs";
+import { eggsIn, fillLocalStorage, messages } from "./shelf.mjs";
 
 // Holds up the page, as a busy loop would, just before the nth time that it changes localStorage
 // or uses IndexedDB. By then it has made any check that it was going to.

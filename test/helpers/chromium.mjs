@@ -35,6 +35,11 @@ function connect(browser) {
   });
 }
 
+// These two run in the page, so they're sent there as text.
+const shownDay = () => Number(document.querySelector(".day").textContent.replace("Day ", ""));
+const findButton = (label) => [...document.querySelectorAll("button")]
+  .find((button) => (button.ariaLabel ?? button.textContent) === label);
+
 // A tab in a window of its own. `send` gives it a command, and `run` calls a function in it.
 async function openTab(command, url) {
   const { targetId } = await command("Target.createTarget", { url: "about:blank", newWindow: true });
@@ -60,9 +65,15 @@ async function openTab(command, url) {
   const texts = (selector) => run((selector) => [...document.querySelectorAll(selector)].map((it) => it.textContent), selector);
   const total = async () => Number((await texts(".total"))[0].replace(/\D/g, ""));
   const pressJar = (at) => run((at) => document.querySelectorAll(".shelved")[at].click(), at);
-  const click = (label) => run((label) => {
-    [...document.querySelectorAll("button")].find((button) => (button.ariaLabel ?? button.textContent) === label).click();
-  }, label);
+  const jarBox = () => run(() => document.querySelector(".jar canvas").getBoundingClientRect().toJSON());
+  const day = () => run(shownDay);
+  const untilAfterDay = (day) => until(`(day) => (${shownDay})() > day`, day);
+  const onButton = (label, code) => run(`(label) => (${code})((${findButton})(label))`, label);
+  const buttonBox = (label) => onButton(label, (button) => button.getBoundingClientRect().toJSON());
+  const isEnabled = (label) => onButton(label, (button) => !button.disabled);
+
+  // This doesn't move the mouse.
+  const click = (label) => onButton(label, (button) => button.click());
 
   async function reload() {
     await run(() => { window.isGoing = true; location.reload(); });
@@ -72,7 +83,7 @@ async function openTab(command, url) {
   // Uses a tool in the middle of the jar.
   async function use(tool) {
     await click(tool);
-    const box = await run(() => document.querySelector(".jar canvas").getBoundingClientRect().toJSON());
+    const box = await jarBox();
     const press = { x: box.x + box.width / 2, y: box.y + box.height / 2, button: "left", clickCount: 1 };
     await send("Input.dispatchMouseEvent", { type: "mousePressed", ...press });
     await send("Input.dispatchMouseEvent", { type: "mouseReleased", ...press });
@@ -85,7 +96,10 @@ async function openTab(command, url) {
 
   await send("Emulation.setDeviceMetricsOverride", { width: 1366, height: 820, deviceScaleFactor: 1, mobile: false });
   await send("Page.navigate", { url });
-  return { send, run, until, shows, texts, total, pressJar, click, reload, use, close };
+  return {
+    send, run, until, shows, texts, total, day, untilAfterDay, jarBox, buttonBox, isEnabled,
+    pressJar, click, use, reload, close,
+  };
 }
 
 // Calls `steps` with a new browser, whose `open` gives a tab once the page shows a jar.
@@ -137,3 +151,12 @@ export async function withBrowser(steps, moreFlags = []) {
 }
 
 export const withPage = (steps, moreFlags) => withBrowser(async ({ open }) => steps(await open()), moreFlags);
+
+// Runs each case in a browser of its own. They're mostly waiting, so they run side by side.
+export const inBrowsers = (cases) => Promise.all(Object.entries(cases).map(([name, steps]) => withBrowser(steps).then(
+  () => console.log(name),
+  (error) => {
+    console.log(`FAILED: ${name}\n${error.stack}`);
+    process.exitCode = 1;
+  },
+)));
