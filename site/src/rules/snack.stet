@@ -19,6 +19,8 @@ pub const piece_offsets: [(Int, Int); piece_count] = [
   (-1, 2), (0, 2), (1, 2),
 ]
 
+pub const patches_across = piece_offsets.count(((_, down)) => down == 0)
+
 // How many units a whole snack has.
 pub spec fn Snack.amount(self) -> Int {
   match self {

@@ -1,9 +1,8 @@
-// What the keyboard does.
+// The page's shortcuts. The keys that work only on the jar are in presses.stet.
 import widgets/shortcuts { Command }
 import ../saving/saving
 import ./hands
 import ./lapse
-import ./presses
 import ./shelf
 
 pub type Action = look | wrap | peel | peek | undo | pause | time_lapse | leave_time_lapse | help
@@ -53,21 +52,6 @@ pub fn press(event: KeyEvent) {
     :leave_time_lapse => lapse.close()
     :help => show_help(true)
   }
-}
-
-// A key that's pressed while the jar has the focus.
-pub fn press_on_jar(event: KeyEvent) {
-  is_meant = presses.accept_key(event)
-  match event.key {
-    "ArrowLeft" => hands.nudge(-1, 0, event.shift)
-    "ArrowRight" => hands.nudge(1, 0, event.shift)
-    "ArrowUp" => hands.nudge(0, -1, event.shift)
-    "ArrowDown" => hands.nudge(0, 1, event.shift)
-    "Enter" | " " => if is_meant and not event.repeat { hands.use_tool() }
-    else => return
-  }
-
-  event.prevent_default()
 }
 
 pub fn show_help(is_shown: Bool) { @shows_help = is_shown }

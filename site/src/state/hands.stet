@@ -4,18 +4,21 @@ import widgets/toasts
 import ../rules/brush { Brush }
 import ../rules/grid { Patch, Spot, columns, patch_count, rows }
 import ../rules/light { Foil }
-import ../rules/snack { Snack }
+import ../rules/snack { Snack, patches_across }
 import ./lapse
 import ./shelf
 
 pub type Tool = look | wrap | peel | bury(Snack) | tweezers
+
+// A brush works all along a stroke. Any other tool works on one place.
+pub fn Tool.is_brush(self) -> Bool { self is :wrap | :peel }
 
 // A stroke belongs to the pointer that began it, and keeps the way it began even if the tool
 // changes.
 data Stroke { pointer: Int, last: Spot, is_covering: Bool, foil_before: Foil }
 
 // Snacks and tweezers can't be undone, so they only act if the press ends where it began.
-data SnackPress { pointer: Int, spot: Spot }
+data PendingPress { pointer: Int, spot: Spot }
 
 pub var tool = Tool.wrap
 pub var brush = Brush.medium
@@ -25,8 +28,18 @@ pub var is_peeking = false
 pub var spot = Spot { column: columns / 2, row: rows / 2 }
 pub live aim = @spot.nearest_patch()
 
+// How far the tool reaches from the middle of a patch, in patches. The tweezers take from just the
+// patches that a snack covers, and Look's ring only has to go round one.
+pub live reach = if @tool.is_brush() {
+  @brush.radius
+} else if @tool == :look {
+  1.0
+} else {
+  F64(patches_across) / 2.0
+}
+
 var stroke: Stroke? = none
-var snack_press: SnackPress? = none
+var pending_press: PendingPress? = none
 var foil_history = undo.History<Foil>.new(max_steps: 50)
 
 pub live can_undo = @foil_history.can_undo()
@@ -40,14 +53,12 @@ pub fn press(pointer: Int, at: Spot) {
   end_stroke()
   if lapse.is_open { return }
   @spot = at
-  match @tool {
-    :look => {}
-    :wrap | :peel => {
-      foil_before = copy shelf.current.lighting.foil
-      @stroke = Stroke { pointer, last: at, is_covering: @tool == :wrap, foil_before }
-      move_to(pointer, at)
-    }
-    :bury(_) | :tweezers => @snack_press = SnackPress { pointer, spot: at }
+  if @tool.is_brush() {
+    foil_before = copy shelf.current.lighting.foil
+    @stroke = Stroke { pointer, last: at, is_covering: @tool == :wrap, foil_before }
+    move_to(pointer, at)
+  } else if @tool != :look {
+    @pending_press = PendingPress { pointer, spot: at }
   }
 }
 
@@ -65,7 +76,7 @@ pub fn move_to(pointer: Int, to: Spot) {
 }
 
 pub fn release(pointer: Int) {
-  if @snack_press is some(begun) and begun.pointer == pointer and are_close(begun.spot, @spot) {
+  if @pending_press is some(begun) and begun.pointer == pointer and are_close(begun.spot, @spot) {
     finish_press(begun.spot.nearest_patch())
   }
 
@@ -74,7 +85,7 @@ pub fn release(pointer: Int) {
 
 // Ends a gesture without burying or taking out anything, as when a finger starts to scroll.
 pub fn cancel(pointer: Int) {
-  if @snack_press?.pointer == pointer { @snack_press = none }
+  if @pending_press?.pointer == pointer { @pending_press = none }
   if @stroke?.pointer == pointer { end_stroke() }
 }
 
@@ -110,7 +121,7 @@ pub fn use_tool() {
 pub fn nudge(right: Int, down: Int, is_brushing: Bool) {
   if not is_brushing {
     lift_keyboard_brush()
-  } else if @stroke is none and @tool is :wrap | :peel {
+  } else if @stroke is none and @tool.is_brush() {
     press(keyboard, @aim.spot())
   }
 
@@ -139,9 +150,9 @@ pub fn undo_foil() {
   if @foil_history.undo(edit foil) { shelf.set_foil(foil) }
 }
 
-// For when a jar leaves the bench, since its foil and its snack mustn't land on the next one.
+// For when a jar leaves the bench, since its foil and its press mustn't land on the next one.
 pub fn let_go() {
   @stroke = none
-  @snack_press = none
+  @pending_press = none
   @foil_history.clear()
 }

@@ -1,8 +1,10 @@
-// Tells a press that's meant for the jar from one that only lands on it.
+// Decides which presses on the jar count, by pointer or by key, and passes those on to the hands.
 //
 // A button may go at its first click, and leave the jar under the second. So a press that repeats
 // the last one, as in a double-click, belongs to wherever that one began.
 import browser
+import ../rules/grid { Spot }
+import ./hands
 
 // These are in milliseconds and in pixels.
 const repeat_time = 750.0
@@ -16,6 +18,41 @@ data StrayKey { key: Text, time: F64 }
 
 var stray_press: StrayPress? = none
 var stray_key: StrayKey? = none
+
+// Only the main button counts.
+pub fn pointer_down(press: PointerEvent, at: Spot) {
+  if press.button == 0 and accept(press) { hands.press(press.id, at) }
+}
+
+// A key that's held goes on moving the magnifier, but uses the tool only once.
+pub fn key_down(press: KeyEvent) {
+  is_meant = accept_key(press)
+  match press.key {
+    "ArrowLeft" => hands.nudge(-1, 0, press.shift)
+    "ArrowRight" => hands.nudge(1, 0, press.shift)
+    "ArrowUp" => hands.nudge(0, -1, press.shift)
+    "ArrowDown" => hands.nudge(0, 1, press.shift)
+    "Enter" | " " => if is_meant and not press.repeat { hands.use_tool() }
+    else => return
+  }
+
+  press.prevent_default()
+}
+
+pub fn key_up(release: KeyEvent) {
+  if not release.shift { hands.lift_keyboard_brush() }
+}
+
+// A browser may never report a mouse's release, so a move without its button ends the gesture.
+// This hears a move anywhere on the page, and before the canvas does.
+task notice_lost_release {
+  document.on_pointermove(
+    move => if move.pointer_type == "mouse" and move.buttons & 1 == 0 {
+      hands.cancel(move.pointer_id)
+    },
+    capture: true,
+  )
+}
 
 // This hears what's pressed off the jar, even in a dialog that keeps its events to itself.
 task notice_strays {
@@ -38,9 +75,9 @@ task notice_strays {
 fn is_off_jar(event: Event) -> Bool { event.target_element?.id != jar_id }
 fn now() -> F64 { window.performance.now() }
 
-// Notes a press on the jar, and says whether it counts. This goes by when the press was made, since
-// the one before may have kept the page busy.
-pub fn accept(press: PointerEvent) -> Bool {
+// Notes a press on the jar, and says whether it was meant for it. This goes by when the press was
+// made, since the one before may have kept the page busy.
+fn accept(press: PointerEvent) -> Bool {
   (x, y, time) = (press.client_x, press.client_y, press.time_stamp)
   is_repeat = @stray_press is some(last)
     and time - last.time < repeat_time
@@ -49,7 +86,7 @@ pub fn accept(press: PointerEvent) -> Bool {
   not is_repeat
 }
 
-pub fn accept_key(press: KeyEvent) -> Bool {
+fn accept_key(press: KeyEvent) -> Bool {
   (key, time) = (press.key, press.time_stamp)
   is_repeat = @stray_key is some(last) and time - last.time < repeat_time and key == last.key
   @stray_key = if is_repeat { StrayKey { key, time } } else { none }

@@ -2,17 +2,15 @@
 import browser
 import ../picture/glass
 import ../picture/grain
-import ../picture/painter { Painter }
 import ../picture/tracing
 import ../rules/grid { Spot }
-import ../rules/light { Foil }
-import ../state/commands
 import ../state/hands
 import ../state/lapse
 import ../state/presses
 import ../state/project
 import ../state/shelf
 import ./lamps { LampStand }
+import ./painting { jar_painting }
 import ./sulfur { DepthGauge }
 
 pub view Stage() {
@@ -27,64 +25,25 @@ pub view Stage() {
 }
 
 view JarCanvas() {
-  var artist: Painter? = none
-  var laid_foil: Foil? = none
-  var wipes = 0
   var sharpness = if window.device_pixel_ratio > 1.0 { 2 } else { 1 }
 
-  live foil = shelf.current.lighting.foil
-  live foil_opacity = if lapse.is_open { 0.0 } else if hands.is_peeking { 0.1 } else { 1.0 }
-
-  task repaint {
-    restart on @artist is none, @wipes, shelf.current_id, lapse.shown, @foil, @foil_opacity
-
-    if @artist is not some(artist) { return }
-    if @laid_foil != @foil {
-      artist.lay_foil(@foil)
-      @laid_foil = @foil
-    }
-
-    artist.paint(lapse.shown, if lapse.is_open { [] } else { shelf.current.bubbles }, @foil_opacity)
-  }
-
-  task notice_wipes {
-    restart on @artist is none
-
-    while @artist is some(artist) {
-      await artist.wait_until_wiped()
-      @laid_foil = none
-      @wipes += 1
-    }
-  }
-
-  // A browser may never report a mouse's release, so a move without its button ends the gesture.
-  // This hears a move anywhere on the page, and before the canvas does.
-  task notice_lost_release {
-    document.on_pointermove(
-      move => if move.pointer_type == "mouse" and move.buttons & 1 == 0 {
-        hands.cancel(move.pointer_id)
-      },
-      capture: true,
-    )
-  }
+  live picture = jar_painting()
 
   <canvas
     id={presses.jar_id}
     width={glass.width * @sharpness}
     height={glass.height * @sharpness}
-    class.brushing={hands.tool is :wrap | :peel and not lapse.is_open}
+    class.brushing={hands.tool.is_brush() and not lapse.is_open}
     role="application"
     tabindex="0"
     aria-label="The jar"
-    on.mount={@artist = Painter.for_jar(element, shelf.current)}
-    on.pointerdown={
-      if event.button == 0 and presses.accept(event) { hands.press(event.id, spot_of(event)) }
-    }
+    on.mount={@picture.start_on(element)}
+    on.pointerdown={presses.pointer_down(event, spot_of(event))}
     on.pointermove={hands.move_to(event.id, spot_of(event))}
     on.pointerup={hands.release(event.id)}
     on.pointercancel={hands.cancel(event.id)}
-    on.keydown={commands.press_on_jar(event)}
-    on.keyup={if not event.shift { hands.lift_keyboard_brush() }}
+    on.keydown={presses.key_down(event)}
+    on.keyup={presses.key_up(event)}
     on.blur={hands.lift_keyboard_brush()}
   ></canvas>
 }
@@ -104,7 +63,7 @@ fn in_patches(pixels: F64) -> Int {
 // Marks that lie over the jar, and aren't part of its picture.
 view Overlay() {
   // A brush can overhang the edge. The other tools go to the nearest patch.
-  live center = if hands.tool is :wrap | :peel { hands.spot } else { hands.aim.spot() }
+  live center = if hands.tool.is_brush() { hands.spot } else { hands.aim.spot() }
 
   <svg
     viewBox="{-glass.face_left} {-glass.face_top} {glass.width} {glass.height}"
@@ -119,17 +78,8 @@ view Overlay() {
         class.pinned={hands.tool == :look}
         cx={F64(@center.column) + 0.5}
         cy={F64(@center.row) + 0.5}
-        r={reach()}
+        r={hands.reach}
       />
     </g>
   </svg>
-}
-
-// How far the tool in hand reaches, in patches.
-fn reach() -> F64 {
-  match hands.tool {
-    :look => 1.0
-    :wrap | :peel => hands.brush.radius
-    :bury(_) | :tweezers => 2.5
-  }
 }

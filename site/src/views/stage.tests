@@ -1,5 +1,5 @@
-import test_tabs { BrowserTab }
-import ../page_helpers { color_in_picture, open_with_jar }
+import test_tabs { BrowserTab, css }
+import ../page_helpers { color_in_picture, open_paused, open_with_jar }
 import ../rules/bubbles { Bubble }
 import ../rules/jar { Jar, with_bubble }
 
@@ -13,4 +13,19 @@ test "a bubble is drawn where it is, and not in the time-lapse" {
   through_bubble = blueness(tab)
   tab.click("Time-lapse")
   expect through_bubble > blueness(tab) + 25
+}
+
+test "a ring shows how far each tool reaches, and only a brush keeps a finger from scrolling" {
+  tab = open_paused()
+  for (tool, radius, is_brush) in [
+    ("Look", "1", false),
+    ("Wrap", "3.3", true),
+    ("Peel", "3.3", true),
+    ("Paper", "2.5", false),
+    ("Tweezers", "2.5", false),
+  ] {
+    tab.click(tool)
+    expect tab.count(css(".reach[r='{radius}']")) == 1
+    expect tab.is_visible(css(".brushing")) == is_brush
+  }
 }
