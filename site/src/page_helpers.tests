@@ -37,8 +37,9 @@ pub fn open_with_nothing_stored() -> BrowserTab {
 
 // The second is on the bench.
 pub fn three_jars() -> Shelf {
-  jars = [1, 2, 3].map(id => Specimen(id, specimen.name_from("Jar {id}"), u32(id), usual_recipe))
-  shelf_of(jars, bench_id: 2)
+  specimens =
+    [1, 2, 3].map(id => Specimen(id, specimen.name_from("Jar {id}"), u32(id), usual_recipe))
+  shelf_of(specimens, bench_id: 2)
 }
 
 // The turn that stored the shelves that tests begin with.
@@ -156,7 +157,7 @@ pub fn turn_in(tab: BrowserTab) -> Turn { turns.latest(tab.stored_keys(:local)) 
 pub fn next_turn(tab: BrowserTab) -> Turn { Turn { time: turn_in(tab).time + 1, luck: 0 } }
 
 pub fn store_shelf(tab: BrowserTab, shelf: Shelf, owner: Turn) {
-  files: Filed = Map.of(shelf.jars, specimen => (owner.jar_key(specimen.id, 1, 0), specimen))
+  files: Filed = Map.of(shelf.specimens, specimen => (owner.jar_key(specimen.id, 1, 0), specimen))
   for key, specimen in files { tab.store_file(key, seal(specimen)) }
   tab.store_file(owner.manifest_key(), seal(packing.pack(shelf, files, 1)))
 }

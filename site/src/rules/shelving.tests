@@ -1,6 +1,8 @@
 import ./grid { patch_at }
 
-fn names(shelf: Shelf) -> Text { shelf.jars.map(specimen => Text(specimen.name)).join(", ") }
+fn names(shelf: Shelf) -> Text {
+  shelf.specimens.map(specimen => Text(specimen.name)).join(", ")
+}
 
 // A shelf of this many twins, with the first on the bench.
 pub fn twins(count: Int) -> Shelf {
@@ -55,5 +57,5 @@ test "twins that are tended alike grow alike" (before: Routine, after: Routine) 
   tend(edit shelf, after)
   expect shelf.bring_to_bench(2)
   tend(edit shelf, after)
-  expect shelf.jars[1] == Specimen { ..shelf.jars[0], id: 2, name: "Jar 2" }
+  expect shelf.specimens[1] == Specimen { ..shelf.specimens[0], id: 2, name: "Jar 2" }
 }

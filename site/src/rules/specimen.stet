@@ -1,4 +1,4 @@
-// A jar with all that belongs to it.
+// What a shelf holds: a jar of mud, with its name, its time-lapse and all else that belongs to it.
 import bytes { Bytes }
 import unicode
 import ../picture/album { Album }

@@ -128,7 +128,7 @@ fn move_updates_to_files(edit manifest: Manifest) -> Filed {
   var fresh: Filed = Map()
   for edit entry in manifest.entries {
     if entry.update is none { continue }
-    specimen = packing.unpack_jar(entry, @filed, manifest.loose_photos)
+    specimen = packing.unpack_specimen(entry, @filed, manifest.loose_photos)
       else panic("a jar that has just been packed can be unpacked")
     key = handover.current.jar_key(specimen.id, manifest.stamp, Random.below(1_000_000_000))
     fresh[key] = specimen

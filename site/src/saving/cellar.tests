@@ -17,7 +17,7 @@ test "a damaged jar is set aside with a message, and the first of the others tak
   set_time_limit(2m)
   (shelf, key) = (three_jars(), earlier_turn.jar_key(2, 1, 0))
   tab = open_with_shelf(shelf)
-  var contents = seal(shelf.jars[1])
+  var contents = seal(shelf.specimens[1])
   contents[contents.size / 2] ^= 1
   damaged: List<u8>? = match each(Damage.all) {
     :replaced => some(concat(["mud"]))
@@ -32,15 +32,15 @@ test "a damaged jar is set aside with a message, and the first of the others tak
     and jar_names(tab) == "Jar 1, Jar 3"
     and on_bench(tab) == "Jar 1"
   wait(5s)
-  expect filed_shelf(tab) == shelf_of([shelf.jars[0], shelf.jars[2]])
+  expect filed_shelf(tab) == shelf_of([shelf.specimens[0], shelf.specimens[2]])
   expect tab.stored_file(key)?.body == damaged
   reload(tab)
   expect not tab.is_visible(one_unread)
 
-  tab.store_file(key, seal(shelf.jars[1]))
+  tab.store_file(key, seal(shelf.specimens[1]))
   reload(tab)
   wait(5s)
-  expect filed_shelf(tab)?.jars == shelf.jars
+  expect filed_shelf(tab)?.specimens == shelf.specimens
 }
 
 test "two jars whose files are gone are set aside with one message, which shows only once" {
@@ -70,10 +70,12 @@ test "if no jar can be read, there's a new one, and the old ones can still come 
   reload(tab)
   expect tab.is_visible("Your saved jars couldn't be read, so here is a new one.")
   tab.click("Pause")
-  tab.store_file(earlier_turn.jar_key(1, 1, 0), seal(shelf.jars[0]))
+  tab.store_file(earlier_turn.jar_key(1, 1, 0), seal(shelf.specimens[0]))
   reload(tab)
   wait(5s)
-  expect filed_shelf(tab) is some(saved) and saved.jars.size == 2 and saved.jars[0] == shelf.jars[0]
+  expect filed_shelf(tab) is some(saved)
+    and saved.specimens.size == 2
+    and saved.specimens[0] == shelf.specimens[0]
 }
 
 test "a damaged manifest or parting copy loses no jar" {
@@ -83,7 +85,7 @@ test "a damaged manifest or parting copy loses no jar" {
   if each(false, true) { tab.store_file(manifest_key(tab), "mud".bytes) }
   reload(tab)
   wait(5s)
-  expect filed_shelf(tab)?.jars == three_jars().jars and not tab.is_visible(one_unread)
+  expect filed_shelf(tab)?.specimens == three_jars().specimens and not tab.is_visible(one_unread)
 }
 
 test "a save writes only the jar that changed, and clears away what's no longer needed" {
@@ -123,7 +125,7 @@ test "whatever an earlier turn stores, and however late, a later turn's shelf is
   expect not tab.is_visible("Tend it here")
   reload(tab)
   wait(5s)
-  expect filed_shelf(tab)?.jars == three_jars().jars
+  expect filed_shelf(tab)?.specimens == three_jars().specimens
   expect tab.stored_file(earlier_turn.manifest_key()) is none
     and tab.stored(:local, earlier_turn.parting_key()) is none
 }

@@ -50,7 +50,7 @@ test "a jar from before the shelf opens as Jar 1 with nothing lost, from a file 
     wait(pause)
     expect tab.texts(css(".day")) == ["Day 74"] and tab.value("Letter") == "r"
     expect tab.is_visible("The jar has too much sulfur. Bury a nail.")
-    expect filed_shelf(tab)?.jars == [only]
+    expect filed_shelf(tab)?.specimens == [only]
       and jar_names(tab) == "Jar 1"
       and tab.is_disabled("Tip out")
     expect tab.stored_file("jar") is none and tab.stored(:local, "jar.parting") is none
@@ -132,7 +132,7 @@ test "a jar that stood in for a lone one that couldn't be read gives way once it
 
 // Stores each jar's file under a key that names no turn.
 fn store_older_files(tab: BrowserTab, shelf: Shelf) -> Filed {
-  files: Filed = Map.of(shelf.jars, specimen => ("shelf.jar.{specimen.id}.0", specimen))
+  files: Filed = Map.of(shelf.specimens, specimen => ("shelf.jar.{specimen.id}.0", specimen))
   for key, specimen in files { tab.store_file(key, seal(specimen)) }
   files
 }

@@ -40,11 +40,14 @@ pub fn Manifest.files(self) -> List<Text> { @entries.filter_map(entry => entry.f
 
 pub fn pack(shelf: Shelf, filed: Filed, stamp: Int) -> Manifest {
   var entries = List<Entry>(), loose_photos = List<Photo>()
-  for specimen in shelf.jars { entries.push(pack_jar(specimen, filed, edit loose_photos)) }
+  for specimen in shelf.specimens {
+    entries.push(pack_specimen(specimen, filed, edit loose_photos))
+  }
+
   Manifest { stamp, entries, loose_photos, bench_id: shelf.on_bench().id, next_id: shelf.next_id }
 }
 
-fn pack_jar(specimen: Specimen, filed: Filed, edit loose_photos: List<Photo>) -> Entry {
+fn pack_specimen(specimen: Specimen, filed: Filed, edit loose_photos: List<Photo>) -> Entry {
   file = closest_file(specimen, filed)
   base = in_file(file, filed)
   if base == specimen { return Entry { file, update: none } }
@@ -103,8 +106,9 @@ pub data Unpacked { shelf: Shelf?, set_aside: List<Text>, newly_unread: Int }
 
 // `filed` has those of the manifest's files that could be read.
 pub fn unpack(manifest: Manifest, filed: Filed) -> Unpacked {
-  var jars = manifest.entries.filter_map(entry => unpack_jar(entry, filed, manifest.loose_photos))
-  newly_unread = manifest.entries.size - jars.size
+  var specimens =
+    manifest.entries.filter_map(entry => unpack_specimen(entry, filed, manifest.loose_photos))
+  newly_unread = manifest.entries.size - specimens.size
   var set_aside = List<Text>()
   for file in manifest.files() {
     if not filed.has(file) and not set_aside.has(file) { set_aside.push(file) }
@@ -113,16 +117,16 @@ pub fn unpack(manifest: Manifest, filed: Filed) -> Unpacked {
   // A browser may fail to read a file just once, so such a jar comes back when there's room for it.
   for file in manifest.set_aside {
     found = filed.get(file) else continue
-    if jars.any(other => other.id == found.id) { continue }
-    if jars.size < max_jars { jars.push(found) } else { set_aside.push(file) }
+    if specimens.any(other => other.id == found.id) { continue }
+    if specimens.size < max_jars { specimens.push(found) } else { set_aside.push(file) }
   }
 
-  jars.sort_by(specimen => specimen.id)
-  next_id = max(manifest.next_id, (jars.last()?.id else 0) + 1)
-  Unpacked { shelf: Shelf.holding(jars, manifest.bench_id, next_id), set_aside, newly_unread }
+  specimens.sort_by(specimen => specimen.id)
+  next_id = max(manifest.next_id, (specimens.last()?.id else 0) + 1)
+  Unpacked { shelf: Shelf.holding(specimens, manifest.bench_id, next_id), set_aside, newly_unread }
 }
 
-pub fn unpack_jar(entry: Entry, filed: Filed, loose_photos: [Photo]) -> Specimen? {
+pub fn unpack_specimen(entry: Entry, filed: Filed, loose_photos: [Photo]) -> Specimen? {
   base = in_file(entry.file, filed)
   if entry.file is not none and base is none { return none }
   update = entry.update else return base

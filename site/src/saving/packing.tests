@@ -4,7 +4,9 @@ import ../rules/jar { at_hour }
 import ../rules/recipe { Recipe }
 import ../rules/shelving { twins }
 
-fn files_of(shelf: Shelf) -> Filed { Map.of(shelf.jars, specimen => ("{specimen.id}", specimen)) }
+fn files_of(shelf: Shelf) -> Filed {
+  Map.of(shelf.specimens, specimen => ("{specimen.id}", specimen))
+}
 
 // A jar on day 30 with a full time-lapse, none of whose photos any other seed's has.
 pub fn with_full_album(id: Int) -> Specimen {
@@ -16,8 +18,8 @@ pub fn with_full_album(id: Int) -> Specimen {
   Specimen { ..made, jar: at_hour(made.jar, max_photos * 6) }
 }
 
-pub fn shelf_of(take jars: List<Specimen>, bench_id: Int = 1) -> Shelf {
-  Shelf.holding(jars, bench_id, 7) else panic("those don't make a shelf")
+pub fn shelf_of(take specimens: List<Specimen>, bench_id: Int = 1) -> Shelf {
+  Shelf.holding(specimens, bench_id, 7) else panic("those don't make a shelf")
 }
 
 type Step = grow | bury | twin | fill(Recipe) | next_jar | tip_out | save
@@ -32,7 +34,8 @@ test "whenever the files were written, they and the manifest give back the shelf
       :bury => _ = shelf.bury(:egg, patch_at(20, 50))
       :twin => _ = shelf.copy_jar()
       :fill(chosen) => _ = shelf.fill_jar(1, chosen)
-      :next_jar => _ = shelf.bring_to_bench(shelf.jars[(shelf.bench + 1) % shelf.jars.size].id)
+      :next_jar =>
+        _ = shelf.bring_to_bench(shelf.specimens[(shelf.bench + 1) % shelf.specimens.size].id)
       :tip_out => _ = shelf.tip_out(shelf.on_bench().id)
       :save => filed = files_of(shelf)
     }
@@ -54,7 +57,7 @@ test "six full time-lapses need a small manifest, even if five are twins with no
 
   while shelf.copy_jar() {}
   expect shelf.tip_out(1) and shelf.copy_jar()
-  for id in shelf.jars.map(other => other.id) {
+  for id in shelf.specimens.map(other => other.id) {
     _ = shelf.bring_to_bench(id)
     expect shelf.bury(:egg, patch_at(20, 50))
   }
@@ -73,11 +76,12 @@ test "a jar whose file can't be read is set aside alone, and comes back if it ca
   opened = unpack(pack(shelf, filed, 1), readable)
   rest = opened.shelf else panic("no jar opened")
   expect opened.set_aside == ["2"] and opened.newly_unread == 1
-  expect rest.jars == [shelf.jars[0], shelf.jars[2]] and rest.bench == 0
+  expect rest.specimens == [shelf.specimens[0], shelf.specimens[2]] and rest.bench == 0
 
   later = Manifest { ..pack(rest, readable, 2), set_aside: opened.set_aside }
   expect unpack(later, readable) == Unpacked { ..opened, newly_unread: 0 }
-  expect unpack(later, filed).shelf?.jars == shelf.jars and unpack(later, filed).set_aside == []
+  expect unpack(later, filed).shelf?.specimens == shelf.specimens
+    and unpack(later, filed).set_aside == []
 }
 
 test "a jar that was set aside waits while the shelf is full" {

@@ -5,6 +5,7 @@ import ../rules/brush { Brush }
 import ../rules/grid { Patch, Spot, columns, patch_count, rows }
 import ../rules/light { Foil }
 import ../rules/snack { Snack, patches_across }
+import ./bench
 import ./lapse
 import ./shelf
 
@@ -54,7 +55,7 @@ pub fn press(pointer: Int, at: Spot) {
   if lapse.is_open { return }
   @spot = at
   if @tool.is_brush() {
-    foil_before = copy shelf.current.lighting.foil
+    foil_before = copy bench.jar.lighting.foil
     @stroke = Stroke { pointer, last: at, is_covering: @tool == :wrap, foil_before }
     move_to(pointer, at)
   } else if @tool != :look {
@@ -66,7 +67,7 @@ pub fn move_to(pointer: Int, to: Spot) {
   if lapse.is_open { return end_stroke() }
   if @stroke is some(begun) {
     if begun.pointer != pointer { return }
-    var foil: Foil = copy shelf.current.lighting.foil
+    var foil: Foil = copy bench.jar.lighting.foil
     @brush.stroke(edit foil, begun.last, to, begun.is_covering)
     shelf.set_foil(foil)
     @stroke = Stroke { ..begun, last: to }
@@ -132,13 +133,14 @@ pub fn lift_keyboard_brush() { cancel(keyboard) }
 
 fn end_stroke() {
   ended = @stroke.take() else return
-  if ended.foil_before != shelf.current.lighting.foil { @foil_history.record(ended.foil_before) }
+  if ended.foil_before != bench.jar.lighting.foil { @foil_history.record(ended.foil_before) }
 }
 
 // Changes all the foil at once, as one step that can be undone.
 pub fn replace_foil(foil: Foil) {
   end_stroke()
-  if foil != shelf.current.lighting.foil { @foil_history.record(shelf.current.lighting.foil) }
+  if foil != bench.jar.lighting.foil { @foil_history.record(bench.jar.lighting.foil) }
+
   shelf.set_foil(foil)
 }
 
@@ -146,7 +148,7 @@ pub fn cover_all(is_covered: Bool) { replace_foil(List.filled(patch_count, is_co
 
 pub fn undo_foil() {
   end_stroke()
-  var foil: Foil = copy shelf.current.lighting.foil
+  var foil: Foil = copy bench.jar.lighting.foil
   if @foil_history.undo(edit foil) { shelf.set_foil(foil) }
 }
 

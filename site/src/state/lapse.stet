@@ -1,4 +1,5 @@
 // Watching the time-lapse. The jar waits while it's open.
+import ./bench
 import ./shelf
 
 const frame_time = 70ms
@@ -8,13 +9,13 @@ pub var position: Int? = none
 pub var is_playing = false
 
 pub live is_open = @position is not none
-pub live last_position = shelf.album.frames.size - 1
+pub live last_position = bench.album.frames.size - 1
 
 // What the canvas shows.
-pub live shown = if @position is some(at) and shelf.album.frames.get(at) is some(frame) {
+pub live shown = if @position is some(at) and bench.album.frames.get(at) is some(frame) {
   frame.photo
 } else {
-  shelf.photo
+  bench.photo
 }
 
 pub fn open() {

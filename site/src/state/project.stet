@@ -1,31 +1,28 @@
 // What the keeper is trying to grow.
 import ../rules/design { Design, Project, Verdict }
+import ./bench
 import ./hands
-import ./shelf
 
 pub var shows_outline = true
 
-pub live chosen = shelf.whole.on_bench().project
-pub live letter = shelf.whole.on_bench().letter
-
 // A rainbow may have any shape, so it has no design.
-pub live goal: Design? = match @chosen {
+pub live goal: Design? = match bench.project {
   :rainbow => none
   :landscape => design.landscape()
-  :initial => design.initial(@letter)
+  :initial => design.initial(bench.letter)
 }
 
 pub live progress = match @goal {
-  some(wanted) => design.likeness(wanted, shelf.current)
-  none => design.rainbow_progress(shelf.current)
+  some(wanted) => design.likeness(wanted, bench.jar)
+  none => design.rainbow_progress(bench.jar)
 }
 
 pub live target = if @goal is none { 100 } else { design.good_likeness }
 
 live alphabet = design.alphabet()
 
-pub live verdict: Verdict = match @chosen {
-  :initial => design.judge_initial(@letter, @progress, @alphabet, shelf.current)
+pub live verdict: Verdict = match bench.project {
+  :initial => design.judge_initial(bench.letter, @progress, @alphabet, bench.jar)
   :rainbow | :landscape => if @progress >= @target { :grown } else { :short }
 }
 

@@ -1,5 +1,4 @@
 // The shelf of jars, and the passing of time for the one that's on the bench.
-import ../picture/photo as photos
 import ../rules/design { Project }
 import ../rules/grid { Patch }
 import ../rules/letters { Letter }
@@ -32,12 +31,6 @@ pub var whole = Shelf(fresh_seed())
 pub var speed = Speed.steady
 pub var is_paused = false
 
-// The jar that's on the bench.
-pub live current = @whole.on_bench().jar
-pub live current_id = @whole.on_bench().id
-pub live album = @whole.on_bench().album
-pub live photo = photos.of(@current)
-
 // This rises whenever the shelf changes, and is far cheaper to compare.
 pub var revision = 0
 
@@ -60,7 +53,7 @@ pub fn fresh_seed() -> u32 { u32(Random.below(1_000_000_000)) }
 pub fn fill_jar(recipe: Recipe, mud: MudSource) {
   seed = match mud {
     :fresh => fresh_seed()
-    :same => @current.seed
+    :same => @whole.on_bench().jar.seed
   }
 
   if @whole.fill_jar(seed, recipe) { start_on_another_jar(false) }

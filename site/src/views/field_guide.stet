@@ -1,8 +1,8 @@
 // Who lives in the jar, and how each is doing under the magnifier.
 import ../rules/species { Factor, Species }
 import ../rules/survey { Outlook }
+import ../state/bench
 import ../state/hands
-import ../state/shelf
 
 pub table name_of(kind: Species) -> Str {
   :teal   => "Teal algae"
@@ -45,13 +45,13 @@ table describe(outlook: Outlook) -> Text {
 
 pub view FieldGuide() {
   // They're rounded down, so that a share never looks enough for the rainbow when it isn't.
-  live shares = survey.coverage(shelf.current).map(share => share.floor())
+  live shares = survey.coverage(bench.jar).map(share => share.floor())
 
   <section>
     <h2>"Microbes" <span>"Share of jar · at the magnifier"</span></h2>
     <ul>
       for kind in Species.all {
-        outlook = survey.outlook(shelf.current, kind, hands.aim)
+        outlook = survey.outlook(bench.jar, kind, hands.aim)
         <li class="microbe-{kind.name}">
           <span class="swatch"></span>
           <strong>{name_of(kind)}</strong>

@@ -3,6 +3,7 @@ import icons { Icon }
 import widgets/toasts
 import ../picture/photo { Photo }
 import ../picture/prints
+import ../state/bench
 import ../state/hands
 import ../state/lapse
 import ../state/shelf
@@ -28,11 +29,11 @@ pub view Keepsakes() {
 
 fn download_filmstrip() {
   shelf.take_photo()
-  await download(shelf.album.highlights(filmstrip_size), "mud-filmstrip.png")
+  await download(bench.album.highlights(filmstrip_size), "mud-filmstrip.png")
 }
 
 fn download(photos: List<Photo>, name: Text) {
-  if await prints.print(shelf.current, photos, name) is some(file) {
+  if await prints.print(bench.jar, photos, name) is some(file) {
     Files.download(file)
   } else {
     toasts.show("This browser couldn't make the picture.", kind: :error)

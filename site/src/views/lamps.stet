@@ -1,5 +1,6 @@
 // The stand of lamps beside the jar.
 import ../rules/light { Lamp, tier_count }
+import ../state/bench
 import ../state/lapse
 import ../state/shelf
 
@@ -40,7 +41,7 @@ pub view LampSwitches() {
         <button
           class="lamp-{lamp.name}"
           aria-label="All lamps: {lamp.label}"
-          aria-pressed={shelf.current.lighting.lamps.all(other => other == lamp)}
+          aria-pressed={bench.jar.lighting.lamps.all(other => other == lamp)}
           data-tip={effect(lamp)}
           on.click={for tier in 0..tier_count { shelf.set_lamp(tier, lamp) }}
         >

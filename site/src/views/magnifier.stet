@@ -2,8 +2,8 @@
 import ../rules/light { tier_rows }
 import ../rules/noise { speckle }
 import ../rules/species { Species }
+import ../state/bench
 import ../state/hands
-import ../state/shelf
 
 const centimeters_per_row = 0.3
 
@@ -11,9 +11,9 @@ const centimeters_per_row = 0.3
 const cells_per_drawing = 20
 
 pub view Magnifier() {
-  live here = shelf.current.sediment[hands.aim]
-  live lamp = shelf.current.lighting.lamps[hands.aim.row() / tier_rows]
-  live is_covered = shelf.current.lighting.foil[hands.aim]
+  live here = bench.jar.sediment[hands.aim]
+  live lamp = bench.jar.lighting.lamps[hands.aim.row() / tier_rows]
+  live is_covered = bench.jar.lighting.foil[hands.aim]
 
   <section>
     <h2>
@@ -32,7 +32,7 @@ pub view Magnifier() {
         for kind in Species.all {
           <Cells
             kind={kind}
-            count={Int(shelf.current.colony(kind, hands.aim)).ceil_div(cells_per_drawing)}
+            count={Int(bench.jar.colony(kind, hands.aim)).ceil_div(cells_per_drawing)}
           />
         }
       </svg>

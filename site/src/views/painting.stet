@@ -2,9 +2,9 @@
 import browser
 import ../picture/painter { Painter }
 import ../rules/light { Foil }
+import ../state/bench
 import ../state/hands
 import ../state/lapse
-import ../state/shelf
 
 // It suits only one mud, since each has its own grain. So its view has to start over for another.
 pub helper jar_painting() {
@@ -12,13 +12,13 @@ pub helper jar_painting() {
   var laid_foil: Foil? = none
   var wipes = 0
 
-  live foil = shelf.current.lighting.foil
+  live foil = bench.jar.lighting.foil
   live foil_opacity = if lapse.is_open { 0.0 } else if hands.is_peeking { 0.1 } else { 1.0 }
 
-  pub fn start_on(canvas: HTMLCanvasElement) { @artist = Painter.for_jar(canvas, shelf.current) }
+  pub fn start_on(canvas: HTMLCanvasElement) { @artist = Painter.for_jar(canvas, bench.jar) }
 
   task repaint {
-    restart on @artist is none, @wipes, shelf.current_id, lapse.shown, @foil, @foil_opacity
+    restart on @artist is none, @wipes, bench.id, lapse.shown, @foil, @foil_opacity
 
     if @artist is not some(artist) { return }
     if @laid_foil != @foil {
@@ -26,7 +26,7 @@ pub helper jar_painting() {
       @laid_foil = @foil
     }
 
-    artist.paint(lapse.shown, if lapse.is_open { [] } else { shelf.current.bubbles }, @foil_opacity)
+    artist.paint(lapse.shown, if lapse.is_open { [] } else { bench.jar.bubbles }, @foil_opacity)
   }
 
   // A browser that resets its graphics wipes the picture, and the foil too.

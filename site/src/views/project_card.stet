@@ -5,6 +5,7 @@ import ../rules/design { Project, rainbow_share }
 import ../rules/grid { columns }
 import ../rules/letters { Letter }
 import ../rules/species { Species }
+import ../state/bench
 import ../state/project
 import ../state/shelf
 import ./warnings { Warnings }
@@ -22,7 +23,7 @@ pub view ProjectCard() {
       id="projects"
       aria-label="Project"
       items={Project.all}
-      selected={project.chosen}
+      selected={bench.project}
       on.select={shelf.choose_project(value)}
     >
       view label(choice) { {choice.label} }
@@ -30,7 +31,7 @@ pub view ProjectCard() {
     <tabs.Panel id="projects" class="project">
       <div class="brief">
         <Thumbnail/>
-        <p class="hint">{advice(project.chosen)}</p>
+        <p class="hint">{advice(bench.project)}</p>
       </div>
       if project.goal is not none { <StencilControls/> }
       <div><Warnings/><Progress/></div>
@@ -52,8 +53,8 @@ view Thumbnail() {
 
 view StencilControls() {
   <div class="stencil">
-    if project.chosen == :initial {
-      <select aria-label="Letter" value={project.letter} on.change={shelf.choose_letter(value)}>
+    if bench.project == :initial {
+      <select aria-label="Letter" value={bench.letter} on.change={shelf.choose_letter(value)}>
         for letter in Letter.all {
           <option value={letter.name}>{letter.name.upper_ascii()}</option>
         }

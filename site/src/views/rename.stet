@@ -2,6 +2,7 @@
 import browser
 import widgets/dialog
 import ../rules/specimen { BadName, longest_name }
+import ../state/bench
 import ../state/shelf
 
 table reason(problem: BadName) -> Text {
@@ -10,7 +11,7 @@ table reason(problem: BadName) -> Text {
 }
 
 pub view RenameDialog(on.close) {
-  var typed = Text(shelf.whole.on_bench().name)
+  var typed = Text(bench.name)
   var problem: BadName? = none
 
   fn rename() {

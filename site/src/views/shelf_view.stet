@@ -9,6 +9,7 @@ import ../rules/jar { Jar }
 import ../rules/shelving { max_jars }
 import ../rules/specimen { Specimen }
 import ../saving/saving
+import ../state/bench
 import ../state/shelf
 import ./new_jar { NewJarDialog }
 import ./rename { RenameDialog }
@@ -17,18 +18,18 @@ pub view ShelfOfJars() {
   var is_filling = false
   var is_renaming = false
 
-  live recipe = shelf.whole.on_bench().recipe
-
   <section class="shelf panels">
     <h2>
       "Shelf"
-      <span class="recipe">"Egg: {@recipe.egg.label} · Paper: {@recipe.paper.label}"</span>
+      <span class="recipe">
+        "Egg: {bench.recipe.egg.label} · Paper: {bench.recipe.paper.label}"
+      </span>
     </h2>
     <ul class="jars" aria-label="Jars">
-      for specimen in shelf.whole.jars {
+      for specimen in shelf.whole.specimens {
         <li><ShelvedJar specimen={specimen}/></li>
       }
-      for _ in shelf.whole.jars.size..max_jars {
+      for _ in shelf.whole.specimens.size..max_jars {
         <li class="vacancy" aria-hidden="true"></li>
       }
     </ul>
@@ -45,7 +46,11 @@ pub view ShelfOfJars() {
       <button class="small" on.click={@is_renaming = true}>
         <Icon name={icons.pencil}/>"Rename"
       </button>
-      <button class="small" disabled={shelf.whole.jars.size == 1} on.click={offer_to_tip_out()}>
+      <button
+        class="small"
+        disabled={shelf.whole.specimens.size == 1}
+        on.click={offer_to_tip_out()}
+      >
         <Icon name={icons.trash}/>"Tip out"
       </button>
     </div>
@@ -57,8 +62,8 @@ pub view ShelfOfJars() {
 view ShelvedJar(specimen: Specimen) {
   var canvas: HTMLCanvasElement? = none
 
-  live is_on_bench = specimen.id == shelf.current_id
-  live shown = if @is_on_bench { shelf.photo } else { photo.of(specimen.jar) }
+  live is_on_bench = specimen.id == bench.id
+  live shown = if @is_on_bench { bench.photo } else { photo.of(specimen.jar) }
 
   task repaint {
     restart on @canvas is none, @shown
@@ -109,9 +114,9 @@ action offer_to_tip_out() {
 }
 
 fn ask_and_tip_out() {
-  id = copy shelf.current_id
+  id = copy bench.id
   if await dialog.confirm(
-    "Tip “{shelf.whole.on_bench().name}” back in the pond?",
+    "Tip “{bench.name}” back in the pond?",
     detail: "Its colonies, its foil and its time-lapse will be gone.",
     accept: "Tip it out",
     decline: "Keep it",
@@ -119,6 +124,6 @@ fn ask_and_tip_out() {
   ) {
     shelf.tip_out(id)
     await next_draw()
-    Window.focus("jar-{shelf.current_id}")
+    Window.focus("jar-{bench.id}")
   }
 }

@@ -51,7 +51,7 @@ test "a twin keeps a finished landscape while the original is spoiled, and spoil
   peel_feed_and_run(tab, 86)
   wait(5s)
   expect filed_shelf(tab) is some(saved)
-    and saved.jars[1] == Specimen { ..saved.jars[0], id: 2, name: "Jar 2" }
+    and saved.specimens[1] == Specimen { ..saved.specimens[0], id: 2, name: "Jar 2" }
 }
 
 test "each jar keeps its own foil, lamps, time-lapse, project and letter, even after a reload" {

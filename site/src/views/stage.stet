@@ -4,11 +4,11 @@ import ../picture/glass
 import ../picture/grain
 import ../picture/tracing
 import ../rules/grid { Spot }
+import ../state/bench
 import ../state/hands
 import ../state/lapse
 import ../state/presses
 import ../state/project
-import ../state/shelf
 import ./lamps { LampStand }
 import ./painting { jar_painting }
 import ./sulfur { DepthGauge }
@@ -17,7 +17,7 @@ pub view Stage() {
   <div class="stage">
     <LampStand/>
     <div class="jar">
-      <JarCanvas key={shelf.current.seed}/>
+      <JarCanvas key={bench.jar.seed}/>
       if not lapse.is_open { <Overlay/> }
     </div>
     <DepthGauge is_idle={lapse.is_open}/>

@@ -2,13 +2,13 @@
 import ../rules/grid { rows }
 import ../rules/mud { Mud }
 import ../rules/survey
+import ../state/bench
 import ../state/hands
-import ../state/shelf
 
 data Form { key label: Text, class: Literal, units: Int }
 
 pub view SulfurLedger() {
-  live count = survey.count_sulfur(shelf.current)
+  live count = survey.count_sulfur(bench.jar)
   live forms = [
     Form { label: "Sulfide", class: "sulfide", units: @count.sulfide },
     Form { label: "Sulfate", class: "sulfate", units: @count.sulfate },
@@ -60,7 +60,7 @@ pub view DepthGauge(is_idle: Bool) {
 // An outline that bulges to the right at the rows that have more.
 fn profile(amount: fn(Mud) -> Int) -> Text {
   points = List.filled_by(rows, row => {
-    level = min(survey.row_average(shelf.current, row, amount), gauge_limit)
+    level = min(survey.row_average(bench.jar, row, amount), gauge_limit)
     "{(F64(level * gauge_width) / F64(gauge_limit)).to_fixed(1)},{F64(row) + 0.5}"
   })
 

@@ -3,11 +3,11 @@ import icons { Icon }
 import ../rules/brush { Brush }
 import ../rules/grid { patch_count }
 import ../rules/snack { Snack }
+import ../state/bench
 import ../state/hands { Tool }
-import ../state/shelf
 
 pub view FoilTools() {
-  live covered = shelf.current.lighting.foil.count(is_covered => is_covered)
+  live covered = bench.jar.lighting.foil.count(is_covered => is_covered)
 
   <section>
     <h2>"Foil"</h2>
