@@ -62,7 +62,7 @@ pub fn open_with_shelf(shelf: Shelf) -> BrowserTab {
 // Opens the page, paused, on a shelf that has just this jar.
 pub fn open_with_jar(jar: Jar) -> BrowserTab {
   fresh = Specimen(1, "Jar 1", jar.seed, usual_recipe)
-  open_with_stored(shelf_of([Specimen { ..fresh, jar, album: Album(photo.of(jar)) }]))
+  open_with_stored(shelf_of([Specimen { ..fresh, jar, album: Album(photo.of(jar)) }], next_id: 2))
 }
 
 pub fn reload(tab: BrowserTab) {

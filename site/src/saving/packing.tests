@@ -18,8 +18,8 @@ pub fn with_full_album(id: Int) -> Specimen {
   Specimen { ..made, jar: at_hour(made.jar, max_photos * 6) }
 }
 
-pub fn shelf_of(take specimens: List<Specimen>, bench_id: Int = 1) -> Shelf {
-  Shelf.holding(specimens, bench_id, 7) else panic("those don't make a shelf")
+pub fn shelf_of(take specimens: List<Specimen>, bench_id: Int = 1, next_id: Int = 7) -> Shelf {
+  Shelf.holding(specimens, bench_id, next_id) else panic("those don't make a shelf")
 }
 
 type Step = grow | bury | twin | fill(Recipe) | next_jar | tip_out | save
