@@ -1,12 +1,13 @@
 import bytes
 import test_tabs { css, open_blank_tab, open_tab, wait }
 import ../page_helpers {
-  as_lone_jar, click_patch, earlier_turn, filed_shelf, grow_for, hue_at, manifest_key, not_saving,
-  open_paused, open_with_jar, open_with_nothing_stored, open_with_shelf, reload, store_shelf,
-  wait_until_ready,
+  as_lone_jar, click_patch, earlier_turn, filed_shelf, grow_for, hue_at, manifest_in, manifest_key,
+  not_saving, open_paused, open_with_jar, open_with_nothing_stored, open_with_shelf, reload,
+  store_shelf, wait_until_ready,
 }
 import ../rules/jar { Jar }
 import ../rules/light { Lamp }
+import ../rules/shelving { twins }
 import ./older_pages
 import ./packing { shelf_of, with_full_album }
 import ./turns { Turn }
@@ -191,4 +192,15 @@ test "a tab that opened on a full disk doesn't put back what an earlier one has 
   expect first.is_visible("Tend it here") and not second.is_visible(not_saving)
   reload(second)
   expect second.texts(css(".jar-name")) == ["Jar 1", "Jar 2"]
+}
+
+test "a snack or a copy that's refused saves nothing" {
+  set_time_limit(2m)
+  tab = open_with_shelf(twins(6))
+  saved = manifest_in(tab)
+  for button in ["Copy jar", "Egg yolk"] { tab.click(button) }
+  click_patch(tab, 20, 3)
+  expect tab.count(css(".toast")) == 2
+  wait(5s)
+  expect manifest_in(tab) == saved
 }

@@ -10,6 +10,7 @@ import ../rules/specimen { Name }
 import ../saving/saving
 import ./hands
 import ./lapse
+import ./tracked { Tracked }
 
 pub table Speed | label: Str | hours_a_second: F64 {
   slow          | "Slow"     | 6.0
@@ -27,16 +28,17 @@ const max_hours_a_frame = 6.0
 
 const hours_between_photos = 6
 
-pub var whole = Shelf(fresh_seed())
+// The shelf is saved whenever its revision rises, and no change to it can leave that out.
+var kept = Tracked(Shelf(fresh_seed()))
+pub live whole = @kept.value
+pub live revision = @kept.revision
+
 pub var speed = Speed.steady
 pub var is_paused = false
 
-// This rises whenever the shelf changes, and is far cheaper to compare.
-pub var revision = 0
-
 // Puts up another shelf in place of this one.
-pub fn put_up(take shelf: Shelf, starts_paused: Bool) {
-  @whole = shelf
+pub fn put_up(shelf: Shelf, starts_paused: Bool) {
+  @kept.change(it => it = shelf)
   start_on_another_jar(starts_paused)
 }
 
@@ -45,7 +47,6 @@ fn start_on_another_jar(starts_paused: Bool) {
   lapse.close()
   hands.let_go()
   @is_paused = starts_paused
-  @revision += 1
 }
 
 pub fn fresh_seed() -> u32 { u32(Random.below(1_000_000_000)) }
@@ -56,63 +57,39 @@ pub fn fill_jar(recipe: Recipe, mud: MudSource) {
     :same => @whole.on_bench().jar.seed
   }
 
-  if @whole.fill_jar(seed, recipe) { start_on_another_jar(false) }
+  if @kept.try_change(it => it.fill_jar(seed, recipe)) { start_on_another_jar(false) }
 }
 
 pub fn bring_to_bench(id: Int) {
-  if @whole.bring_to_bench(id) { start_on_another_jar(true) }
+  if @kept.try_change(it => it.bring_to_bench(id)) { start_on_another_jar(true) }
 }
 
 // Returns false if the shelf is full.
-pub fn copy_jar() -> Bool {
-  @revision += 1
-  @whole.copy_jar()
-}
+pub fn copy_jar() -> Bool { @kept.try_change(it => it.copy_jar()) }
 
 pub fn tip_out(id: Int) {
-  if @whole.tip_out(id) { start_on_another_jar(true) }
+  if @kept.try_change(it => it.tip_out(id)) { start_on_another_jar(true) }
 }
 
-pub fn rename(name: Name) {
-  @whole.rename(name)
-  @revision += 1
-}
+pub fn rename(name: Name) { @kept.change(it => it.rename(name)) }
+pub fn choose_project(project: Project) { @kept.change(it => it.choose_project(project)) }
+pub fn choose_letter(letter: Letter) { @kept.change(it => it.choose_letter(letter)) }
+pub fn set_lamp(tier: Tier, lamp: Lamp) { @kept.change(it => it.set_lamp(tier, lamp)) }
+pub fn set_foil(foil: Foil) { @kept.change(it => it.set_foil(foil)) }
 
-pub fn choose_project(project: Project) {
-  @whole.choose_project(project)
-  @revision += 1
-}
-
-pub fn choose_letter(letter: Letter) {
-  @whole.choose_letter(letter)
-  @revision += 1
-}
-
-pub fn set_lamp(tier: Tier, lamp: Lamp) {
-  @whole.set_lamp(tier, lamp)
-  @revision += 1
-}
-
-pub fn set_foil(foil: Foil) {
-  @whole.set_foil(foil)
-  @revision += 1
-}
-
-pub fn bury(snack: Snack, patch: Patch) -> Bool {
-  @revision += 1
-  @whole.bury(snack, patch)
-}
+pub fn bury(snack: Snack, patch: Patch) -> Bool { @kept.try_change(it => it.bury(snack, patch)) }
 
 pub fn take_out(patch: Patch) -> List<Snack> {
-  taken = @whole.take_out(patch)
-  if not taken.is_empty() { @revision += 1 }
+  var taken = List<Snack>()
+  _ = @kept.try_change(it => {
+    taken = it.take_out(patch)
+    not taken.is_empty()
+  })
+
   taken
 }
 
-pub fn take_photo() {
-  @whole.take_photo()
-  @revision += 1
-}
+pub fn take_photo() { @kept.change(it => it.take_photo()) }
 
 pub fn set_speed(chosen: Speed) {
   @speed = chosen
@@ -131,9 +108,10 @@ task pass_time {
       min(hours_due + (now - last_frame) * @speed.hours_a_second / 1000.0, max_hours_a_frame)
     last_frame = now
     while hours_due >= 1.0 {
-      @whole.pass_hour()
-      @revision += 1
-      if @whole.on_bench().jar.hour % hours_between_photos == 0 { take_photo() }
+      @kept.change(it => it.pass_hour())
+
+      // Reading `@whole` here would keep this hour's jar, so the next hour would have to copy it.
+      if @kept.value.on_bench().jar.hour % hours_between_photos == 0 { take_photo() }
       hours_due -= 1.0
     }
   }
