@@ -56,13 +56,16 @@ pub fn stencil(design: Design) -> Foil { design.map(wanted => wanted == Species.
 
 pub type Percent = Int where 0 <= it <= 100
 
+// A patch is right when it shows the color that's wanted there. If any will do, it doesn't count.
+fn is_right(wanted: Species?, shown: Species?) -> Bool { wanted is not none and shown == wanted }
+
 // Each of the design's colors counts equally, however small its part is.
 pub fn likeness(design: Design, jar: Jar) -> Percent {
   var wanted = List.filled(species_count, 0), matched = List.filled(species_count, 0)
   for patch, choice in design {
     kind = choice else continue
     wanted[Int(kind)] += 1
-    if survey.leader(jar, patch) == kind { matched[Int(kind)] += 1 }
+    if is_right(kind, survey.leader(jar, patch)) { matched[Int(kind)] += 1 }
   }
 
   var scores = List<F64>()
@@ -106,14 +109,14 @@ fn face_of(jar: Jar) -> Face {
 fn patches_right(design: Design, face: Face) -> Int {
   var count = 0
   for patch, wanted in design {
-    if wanted is not none and face[patch] == wanted { count += 1 }
+    if is_right(wanted, face[patch]) { count += 1 }
   }
 
   count
 }
 
 // Initials share most of their patches, so a good score isn't enough. `score` is the letter's own.
-pub fn judge_initial(letter: Letter, score: Percent, designs: Alphabet, jar: Jar) -> Verdict {
+fn judge_initial(letter: Letter, score: Percent, designs: Alphabet, jar: Jar) -> Verdict {
   spec right = designs.map(design => patches_right(design, face_of(jar)))
   claim (result == :short) == (score < 85)
   claim (result == :grown) == (score >= 85 and every count in right { count <= right[Int(letter)] })
@@ -131,4 +134,41 @@ pub fn judge_initial(letter: Letter, score: Percent, designs: Alphabet, jar: Jar
   most = counts.max() else panic("there are letters")
   if counts[Int(letter)] == most { return :grown }
   :more_like(Letter.all[counts.find(most) else panic("some letter has the most")])
+}
+
+// A project, with all that it takes to judge it. The designs are slow to make, so it keeps them.
+pub type Goal = rainbow | landscape(Design) | initial(Letter, Alphabet)
+
+// A rainbow may have any shape, so it has no design.
+pub fn Goal.design(self) -> read Design? {
+  match self {
+    :rainbow => none
+    :landscape(wanted) => wanted
+    :initial(letter, designs) => designs[Int(letter)]
+  }
+}
+
+pub fn Goal.score(self, jar: Jar) -> Percent {
+  if @design() is some(wanted) { likeness(wanted, jar) } else { rainbow_progress(jar) }
+}
+
+pub fn Goal.target(self) -> Percent {
+  if self is :rainbow { 100 } else { good_likeness }
+}
+
+// What counts as grown. `score` is the jar's score for this goal.
+pub fn Goal.judge(self, score: Percent, jar: Jar) -> Verdict {
+  claim (result == :short) == (score < if self is :rainbow { 100 } else { 85 })
+
+  // Only an initial can be taken for something else.
+  claim if self is :initial(letter, designs) {
+    result == judge_initial(letter, score, designs, jar)
+  } else {
+    result is :short | :grown
+  }
+
+  match self {
+    :initial(letter, designs) => judge_initial(letter, score, designs, jar)
+    :rainbow | :landscape(_) => if score >= @target() { :grown } else { :short }
+  }
 }

@@ -1,33 +1,26 @@
 // What the keeper is trying to grow.
-import ../rules/design { Design, Project, Verdict }
+import ../rules/design { Goal }
 import ./bench
 import ./hands
 
 pub var shows_outline = true
 
-// A rainbow may have any shape, so it has no design.
-pub live goal: Design? = match bench.project {
-  :rainbow => none
-  :landscape => design.landscape()
-  :initial => design.initial(bench.letter)
-}
-
-pub live progress = match @goal {
-  some(wanted) => design.likeness(wanted, bench.jar)
-  none => design.rainbow_progress(bench.jar)
-}
-
-pub live target = if @goal is none { 100 } else { design.good_likeness }
-
+// It's made only once, and not until an initial is chosen.
 live alphabet = design.alphabet()
 
-pub live verdict: Verdict = match bench.project {
-  :initial => design.judge_initial(bench.letter, @progress, @alphabet, bench.jar)
-  :rainbow | :landscape => if @progress >= @target { :grown } else { :short }
+live goal: Goal = match bench.project {
+  :rainbow => :rainbow
+  :landscape => :landscape(design.landscape())
+  :initial => :initial(bench.letter, @alphabet)
 }
+
+pub live picture = @goal.design()
+pub live target = @goal.target()
+pub live progress = @goal.score(bench.jar)
+pub live verdict = @goal.judge(@progress, bench.jar)
 
 pub fn toggle_outline() { @shows_outline = not @shows_outline }
 
 pub fn wrap_stencil() {
-  if @goal is some(wanted) { hands.replace_foil(design.stencil(wanted)) }
+  if @picture is some(wanted) { hands.replace_foil(design.stencil(wanted)) }
 }

@@ -33,7 +33,7 @@ pub view ProjectCard() {
         <Thumbnail/>
         <p class="hint">{advice(bench.project)}</p>
       </div>
-      if project.goal is not none { <StencilControls/> }
+      if project.picture is not none { <StencilControls/> }
       <div><Warnings/><Progress/></div>
     </tabs.Panel>
   </section>
@@ -42,7 +42,7 @@ pub view ProjectCard() {
 view Thumbnail() {
   <svg viewBox="0 26 {columns} 48" role="img" aria-label="The picture to grow">
     for kind in Species.all {
-      if project.goal is some(wanted) {
+      if project.picture is some(wanted) {
         <path class="microbe-{kind.name}" d={tracing.area(wanted, kind)}/>
       } else {
         <path class="microbe-{kind.name}" d="M0 {26 + 8 * Int(kind)}h{columns}v8H0z"/>

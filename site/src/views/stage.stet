@@ -70,7 +70,7 @@ view Overlay() {
     aria-hidden="true"
   >
     <g transform="scale({grain.patch_pixels})">
-      if project.shows_outline and project.goal is some(wanted) {
+      if project.shows_outline and project.picture is some(wanted) {
         <path class="outline" d={tracing.outline(wanted)}/>
       }
       <circle
