@@ -1,7 +1,18 @@
 import test_tabs { css, open_tab, wait }
-import ./page_helpers { open_paused }
+import ./page_helpers { open_paused, wait_until_ready }
 
 with test_tabs
+
+test "README.md's first picture grows, whether the reader begins at once or after a minute" {
+  set_time_limit(3m)
+  tab = open_tab("/")
+  wait_until_ready(tab)
+  tab.set_frame_rate(4)
+  wait(each(0s, 10s, 60s))
+  for button in ["Initial", "Wrap it for me", "All lamps: Amber"] { tab.click(button) }
+  wait(15s)
+  expect tab.is_visible("Grown! Watch the time-lapse.")
+}
 
 test "a day passes each second, unless the jar is paused or its speed is changed" {
   set_time_limit(2m)
